@@ -1,0 +1,21 @@
+# Notes
+
+## Open questions about the spec
+- **Which file format?** SPEC.md names none. Its description fits Across Lite's `.puz`, so that's
+  what the program reads and writes.
+- **When is a repeated answer unambiguous?** An answer that either grid has twice keeps its clue
+  only if it lies in the very same squares of a grid of the same size. Nothing is matched by
+  nearness or by elimination.
+- **What's a finished file?** One in which every answer has a clue and no cross-reference is flagged
+  or points at nothing. An unfinished puzzle is still written, with empty clues, so that work on it
+  can go on. The exit code says which it is.
+
+## Rules that must always hold
+1. My clue never ends up on a different answer, and is never placed by a guess.
+2. If an answer is unchanged and can't be mistaken for another, it keeps its clue.
+3. A mention such as 12 Across shows its target's current number, or is flagged. A flag stays until
+   I rewrite the clue, however many revisions follow.
+4. A file that's called finished has exactly one clue for every answer.
+5. I never lose a clue without being told, and a revision never touches my original.
+6. What's written is a sound `.puz` that reads back the same, with its circles and its squares of
+   several letters. A damaged file is refused.
