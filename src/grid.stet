@@ -1,0 +1,101 @@
+// A grid of squares, and the numbered answers that it implies.
+
+// A .puz file has one byte for the width and one for the height.
+pub const max_side = 255
+
+pub type Side = Int where 1 <= it <= max_side
+
+// What a white square holds: one letter, or several in a rebus. Digits and symbols count as
+// letters. A file marks its black squares with a full stop, so a white one can't start with that.
+pub type Letters = Text where not it.is_empty(), not it.starts_with("."), it.bytes.all(is_letter)
+
+// The punctuation that's left out separates squares, in a file's rebus table or in a typed grid.
+fn is_letter(byte: u8) -> Bool {
+  byte is '!'..='~' and byte is not 'a'..='z' | ':' | ';' | '(' | ')' | '[' | ']'
+}
+
+pub type Square = black | white(letters: Letters, is_circled: Bool)
+
+pub table Direction | title: Str {
+  across            | "Across"
+  down              | "Down"
+}
+
+// What a solver calls an answer, such as 12 Across.
+pub data Label { number: Int, direction: Direction }
+
+pub Label is Shown {
+  fn text(self) -> Text { "{@number} {@direction.title}" }
+}
+
+// One answer, and where it starts. Rows and columns count from 0.
+pub data Entry { label: Label, row: Int, column: Int, answer: Text }
+
+pub type Grid {
+  pub readonly width: Side,
+  pub readonly height: Side,
+  pub readonly squares: List<Square>,  // These go row by row.
+  pub readonly entries: List<Entry>,   // These go by number, Across first, as a file's clues do.
+}
+
+pub fn Grid.new(width: Side, height: Side, take squares: List<Square>) -> Grid {
+  require squares.size == width * height
+
+  var grid = Grid { width, height, squares, entries: [] }
+  grid.entries = grid.numbered_entries()
+  grid
+}
+
+pub fn Grid.row(self, row: Int) -> [Square] { @squares[row * @width..(row + 1) * @width] }
+
+// Returns the position of each label's answer in `entries`.
+pub fn Grid.positions(self) -> Map<Label, Size> {
+  var positions = Map<Label, Size>()
+  for at, entry in @entries { positions[entry.label] = at }
+  positions
+}
+
+// Each square that starts an answer takes the next number, in reading order.
+fn Grid.numbered_entries(self) -> List<Entry> {
+  var entries = List<Entry>(), number = 1
+  for row in 0..@height {
+    for column in 0..@width {
+      count_before = entries.size
+      for direction in Direction.all {
+        answer = @answer_from(row, column, direction) else continue
+        entries.push(Entry { label: Label { number, direction }, row, column, answer })
+      }
+
+      if entries.size > count_before { number += 1 }
+    }
+  }
+
+  entries
+}
+
+// Returns the answer that starts at this square. It takes two white squares to make one.
+fn Grid.answer_from(self, row: Int, column: Int, direction: Direction) -> Text? {
+  (down, right) = match direction {
+    :across => (0, 1)
+    :down => (1, 0)
+  }
+
+  if @letters_at(row - down, column - right) is not none { return none }
+
+  var answer = "", length = 0
+  while @letters_at(row + down * length, column + right * length) is some(letters) {
+    answer.add(letters)
+    length += 1
+  }
+
+  if length >= 2 { answer } else { none }
+}
+
+// Returns none for a black square, and beyond the edge.
+fn Grid.letters_at(self, row: Int, column: Int) -> Str? {
+  if not (0 <= row < @height and 0 <= column < @width) { return none }
+  match @squares[row * @width + column] {
+    :black => none
+    :white(letters, _) => letters
+  }
+}

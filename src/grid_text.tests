@@ -1,0 +1,26 @@
+import ./samples { Sketch }
+
+fn tidied(text: Str) -> Text {
+  format(parse(lines_of(text))) catch e { "{e}" }
+}
+
+test "case, spaces, blank lines and either black square are accepted" {
+  expect tidied("\u{feff}c a t\r\n\n  (a).[heart]\n[#][7](one)") == "CAT\n(A)#[HEART]\n[#]7(ONE)\n"
+}
+
+test "a mistake is reported with its line" {
+  expect tidied("") == "there's no grid"
+  expect tidied("AB\n\nC") == "line 3: this row has 1 square, but the first has 2"
+  expect tidied(each("A[", "A[]", "A(B", "A[B)", "A]", "Aé", "A[B C]", "A[B;]", "A(.)"))
+    == "line 1: square 2 should look like A, #, [HEART] or (A)"
+}
+
+test "a side may have 255 squares, and no more" {
+  expect tidied("A".repeat(255)).size == 256 and tidied("A\n".repeat(255)).size == 510
+  expect tidied("A".repeat(256)) == "line 1: a row has at most 255 squares"
+  expect tidied("A\n".repeat(256)) == "line 256: a grid has at most 255 rows"
+}
+
+test "a printed grid reads back the same" (sketch: Sketch) {
+  expect parse(lines_of(format(sketch.grid()))) == sketch.grid()
+}

@@ -1,0 +1,28 @@
+// Grids and puzzles for the tests of several modules.
+import ./grid { Grid, Square }
+import ./grid_text
+
+// Takes the rows with spaces between them, as in "CAT A#O BOW".
+pub fn grid_of(rows: Str) -> Grid { grid_text.parse(grid_text.lines_of(rows.replace(" ", "\n"))) }
+
+// With so few kinds of square, generated grids often repeat an answer.
+pub type Tile = black | a | b | circled | rebus | hash
+
+pub fn Tile.square(self) -> Square {
+  match self {
+    :black => :black
+    :a => :white("A", false)
+    :b => :white("B", false)
+    :circled => :white("A", true)
+    :rebus => :white("AB", false)
+    :hash => :white("#", false)
+  }
+}
+
+pub type SmallSide = Int where 1 <= it <= 5
+
+pub data Sketch { width: SmallSide, height: SmallSide, tiles: [Tile; 25] }
+
+pub fn Sketch.grid(self) -> Grid {
+  Grid(@width, @height, @tiles[..@width * @height].map(tile => tile.square()))
+}
