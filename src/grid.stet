@@ -14,6 +14,9 @@ fn is_letter(byte: u8) -> Bool {
   byte is '!'..='~' and byte is not 'a'..='z' | ':' | ';' | '(' | ')' | '[' | ']'
 }
 
+// Small letters become capitals, so that case never makes two answers differ.
+pub fn letters_of(typed: [u8]) -> Letters? { Letters.of((try typed.utf8()).upper_ascii()) }
+
 pub type Square = black | white(letters: Letters, is_circled: Bool)
 
 pub table Direction | title: Str {

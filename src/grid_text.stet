@@ -1,6 +1,6 @@
 // A grid as it's typed, with a line for each row. # or . is a black square, [HEART] is one square
 // with several letters, and (A) or (HEART) is a circled one.
-import ./grid { Grid, Letters, Side, Square, max_side }
+import ./grid { Grid, Side, Square, letters_of, max_side }
 
 pub data Line { number: Int, text: Str }
 
@@ -77,10 +77,7 @@ pub fn parse_square(typed: [u8]) -> Square? {
   }
 }
 
-fn white(typed: [u8], is_circled: Bool) -> Square? {
-  text = try typed.utf8()
-  :white(try Letters.of(text.upper_ascii()), is_circled)
-}
+fn white(typed: [u8], is_circled: Bool) -> Square? { :white(try letters_of(typed), is_circled) }
 
 pub fn format(grid: Grid) -> Text {
   var text = ""

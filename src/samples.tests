@@ -1,6 +1,7 @@
 // Grids and puzzles for the tests of several modules.
 import ./grid { Grid, Square }
 import ./grid_text
+import ./puzzle { About, Puzzle }
 
 // Takes the rows with spaces between them, as in "CAT A#O BOW".
 pub fn grid_of(rows: Str) -> Grid { grid_text.parse(grid_text.lines_of(rows.replace(" ", "\n"))) }
@@ -25,4 +26,13 @@ pub data Sketch { width: SmallSide, height: SmallSide, tiles: [Tile; 25] }
 
 pub fn Sketch.grid(self) -> Grid {
   Grid(@width, @height, @tiles[..@width * @height].map(tile => tile.square()))
+}
+
+// Gives each answer a clue that says where it was, such as "was across 3".
+pub fn clued(grid: Grid) -> Puzzle {
+  Puzzle(
+    About {},
+    grid,
+    grid.entries.map(entry => "was {entry.label.direction.name} {entry.label.number}"),
+  )
 }

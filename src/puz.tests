@@ -1,0 +1,48 @@
+import ./samples { Sketch, clued, grid_of }
+
+fn sample() -> File { from_puzzle(clued(grid_of("[HEART](S) (ONE)# [HEART]#"))) }
+
+fn with_section(at: Int, body: [u8]) -> File {
+  var file = sample()
+  file.sections[at].body = body
+  file
+}
+
+test "circles and rebuses go in their sections" {
+  file = sample()
+  expect file.solution == "HSO.H.".bytes and file.progress == "---.-.".bytes
+  expect file.sections == [
+    Section { name: rebus_keys_name, body: [1, 0, 2, 0, 1, 0] },
+    Section { name: rebus_table_name, body: " 0:HEART; 1:ONE;".bytes },
+    Section { name: flags_name, body: [0, 0x80, 0x80, 0, 0, 0] },
+  ]
+  expect from_puzzle(clued(grid_of("AB"))).sections.is_empty()
+}
+
+test "a saved puzzle reads back the same" (sketch: Sketch) {
+  about = About { title: "T", author: "A", copyright: "©", notes: "N" }
+  puzzle = Puzzle(about, sketch.grid(), clued(sketch.grid()).clues)
+  expect to_puzzle(puz_file.decode(puz_file.encode(from_puzzle(puzzle)))) == puzzle
+}
+
+test "other programs' keys, small letters and flags are understood" {
+  expect to_puzzle(with_section(1, "01:one;00:Heart;7:UNUSED")) == to_puzzle(sample())
+  expect to_puzzle(with_section(2, [0x40, 0x90, 0x80, 0x80, 0x20, 0])) == to_puzzle(sample())
+}
+
+test "a file whose parts don't fit together is refused" {
+  expect to_puzzle(File { ..sample(), clues: ["a"] }) fails Problem.wrong_clue_count(1, 2)
+  expect to_puzzle(File { ..sample(), clues: ["a", "b", "c"] }) fails Problem.wrong_clue_count(3, 2)
+  expect to_puzzle(File { ..sample(), solution: "H O.H.".bytes }) fails Problem.bad_square(0, 1)
+  expect to_puzzle(with_section(each(0, 2), [0])) fails Problem.wrong_section_size
+  expect to_puzzle(
+    with_section(1, each("0:A;", "0:A;1;", "0:A;x:B;", "0:A;1:B;1:C;"))
+  ) fails Problem.bad_rebus_table
+}
+
+test "a file holds 255 different rebuses, and no more" {
+  row = List.filled_by(255, at => "[R{at}]").join("")
+  most = clued(grid_of(row))
+  expect to_puzzle(from_puzzle(most)) == most
+  expect from_puzzle(clued(grid_of("{row} [MORE]{"#".repeat(254)}"))) fails Problem.too_many_rebuses
+}
