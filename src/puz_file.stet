@@ -36,6 +36,14 @@ pub table WriteError | message: Str {
   section_too_long   | "an extra section of a .puz file holds at most 65,535 bytes"
 }
 
+pub ReadError is Shown {
+  fn text(self) -> Text { @message }
+}
+
+pub WriteError is Shown {
+  fn text(self) -> Text { @message }
+}
+
 const magic = "ACROSS&DOWN\u{0}"
 const header_size = 0x34
 const ordinary_kind = 0x0001
