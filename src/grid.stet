@@ -24,6 +24,13 @@ pub table Direction | title: Str {
   down              | "Down"
 }
 
+pub fn Direction.opposite(self) -> Direction {
+  match self {
+    :across => :down
+    :down => :across
+  }
+}
+
 // What a solver calls an answer, such as 12 Across.
 pub data Label { number: Int, direction: Direction }
 

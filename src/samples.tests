@@ -36,3 +36,27 @@ pub fn clued(grid: Grid) -> Puzzle {
     grid.entries.map(entry => "was {entry.label.direction.name} {entry.label.number}"),
   )
 }
+
+// Generated clues are made of these, so that they often hold mentions and near misses.
+pub table Token | text: Str {
+  one           | "1"
+  two           | "2"
+  three         | "3"
+  flag          | "[2?]"
+  across        | " Across"
+  down          | "-Down"
+  small_across  | " across"
+  small_down    | " down"
+  initial       | "D"
+  dash          | "-"
+  comma         | ", "
+  conjunction   | " and "
+  range         | " to "
+  see           | "See "
+  space         | " "
+  word          | "é"
+  bracket       | "["
+  stop          | "."
+}
+
+pub fn clue_of(tokens: [Token]) -> Text { tokens.map(token => token.text).join("") }

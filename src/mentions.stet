@@ -1,0 +1,262 @@
+// Finds the cross-references in a clue, such as "12 Across" or "17-, 23- and 45-Down".
+import unicode
+import ./grid { Direction }
+
+pub type Piece = words(Text) | mention(Mention)
+
+// One or more numbers that share a direction. `word` is the direction as it was typed. There's no
+// one direction in "See 12" or "12 Across and Down".
+pub data Mention { members: List<Member>, direction: Direction?, word: Text }
+
+// `gap` is the text between this number and the next one, or the direction.
+pub data Member { number: Int, standing: Standing, gap: Text }
+
+pub type Standing =
+  | certain
+  | doubtful  // It may be no reference at all, as in "3D movie", so its number is never changed.
+  | flagged   // It's written [12?]. The flag is in the text so that it lasts, and shows in any app.
+
+pub fn format(pieces: [Piece]) -> Text {
+  pieces
+    .map(piece => match piece {
+      :words(words) => words
+      :mention(mention) => mention.format()
+    })
+    .join("")
+}
+
+pub fn Mention.format(self) -> Text {
+  @members
+      .map(member => {
+        if member.standing is :flagged {
+          "[{member.number}?]{member.gap}"
+        } else {
+          "{member.number}{member.gap}"
+        }
+      })
+      .join("")
+    + @word
+}
+
+pub fn parse(text: Str) -> List<Piece> {
+  var pieces = List<Piece>(), done = 0, at = 0
+  while at < text.size {
+    first = number_at(text, at) else {
+      at += 1
+      continue
+    }
+
+    (links, last) = read_list(text, first)
+    if read_mention(text, links, last) is some((mention, end)) {
+      pieces.push(:words(text[done..at]))
+      pieces.push(:mention(mention))
+      done = end
+    }
+
+    at = max(done, last.end)
+  }
+
+  pieces.push(:words(text[done..]))
+  pieces
+}
+
+// A number, and the bytes that it takes up.
+data Number { value: Int, is_flagged: Bool, start: Size, end: Size }
+
+// A number that's followed by another in a list.
+data Link { number: Number, joiner: Joiner, has_dash: Bool, next_start: Size }
+
+type Joiner = comma | conjunction | range
+
+fn number_at(text: Str, start: Size) -> Number? {
+  is_flagged = text.get(start) == '['
+  digits_start = if is_flagged { start + 1 } else { start }
+  if text.get(digits_start) is not some('1'..='9') { return none }
+  if not is_flagged and continues_token(text[..start]) { return none }
+
+  end = text.skip(digits_start, ascii_set("0123456789"))
+  value = try text[digits_start..end].to_int()
+  if not is_flagged { return Number { value, is_flagged, start, end } }
+  if text[end..].starts_with("?]") {
+    Number { value, is_flagged, start, end: end + 2 }
+  } else {
+    none
+  }
+}
+
+// Says whether digits after this text belong to something else, as in U2, $5 or 2.5.
+fn continues_token(before: Str) -> Bool {
+  match before.bytes {
+    [.., '0'..='9', '.' | ':'] | [.., '$'] => true
+    [.., byte] => byte.is_letter() or byte.is_digit()
+    [] => false
+  }
+}
+
+// Returns the last number of the list that `first` begins, and those that lead up to it.
+fn read_list(text: Str, first: Number) -> (List<Link>, Number) {
+  var links = List<Link>(), last = first
+  while link_after(text, last) is some(link) and number_at(text, link.next_start) is some(next) {
+    links.push(link)
+    last = next
+  }
+
+  (links, last)
+}
+
+const spaces: List<Text> = [" ", "\t", "\r", "\n", "\u{a0}", "\u{2009}", "\u{202f}"]
+const dashes: List<Text> = ["-", "\u{2010}", "\u{2011}", "\u{2013}"]
+const conjunctions: List<Text> = ["and/or", "and", "or", "&", "/", "+"]
+const range_words: List<Text> = ["through", "thru", "to"]
+
+fn link_after(text: Str, number: Number) -> Link? {
+  var at = skip_spaces(text, number.end)
+  has_dash = accept(text, edit at, dashes)
+  has_comma = accept(text, edit at, [","])
+  joiner: Joiner = if accept(text, edit at, conjunctions) {
+    :conjunction
+  } else if accept(text, edit at, range_words) or (has_dash and not has_comma) {
+    :range
+  } else if has_comma {
+    :comma
+  } else {
+    return none
+  }
+
+  Link { number, joiner, has_dash, next_start: at }
+}
+
+// Moves past one of the choices, in any case, and the spaces after it.
+fn accept(text: Str, edit at: Size, choices: [Text]) -> Bool {
+  size = size_of_choice(text[at..], choices) else return false
+  at = skip_spaces(text, at + size)
+  true
+}
+
+fn skip_spaces(text: Str, start: Size) -> Size {
+  var at = start
+  while size_of_choice(text[at..], spaces) is some(size) { at += size }
+  at
+}
+
+fn size_of_choice(text: Str, choices: [Text]) -> Size? {
+  choices.first_where(choice => text.first_bytes(choice.size).equals_no_case_ascii(choice))?.size
+}
+
+// Returns the mention that a list of numbers makes, if it makes one, and where that ends.
+fn read_mention(text: Str, links: [Link], last: Number) -> (Mention, Size)? {
+  start = links.first()?.number.start else last.start
+  lead = word_before(text[..start])
+  ending = read_ending(text, last.end, follows_see: lead == "see") else {
+    has_flag = last.is_flagged or links.any(link => link.number.is_flagged)
+    if lead != "see" and not has_flag { return none }
+    Ending { direction: none, is_certain: false, start: last.end, end: last.end }
+  }
+
+  var members = List<Member>()
+  for at, link in links {
+    is_certain = ending.is_certain and shares_direction(links, at, lead)
+    members.push(member(link.number, is_certain, text[link.number.end..link.next_start]))
+  }
+
+  members.push(member(last, ending.is_certain, text[last.end..ending.start]))
+  (
+    Mention { members, direction: ending.direction, word: text[ending.start..ending.end] },
+    ending.end,
+  )
+}
+
+fn member(number: Number, is_certain: Bool, gap: Str) -> Member {
+  standing: Standing = if number.is_flagged {
+    :flagged
+  } else if is_certain {
+    :certain
+  } else {
+    :doubtful
+  }
+
+  Member { number: number.value, standing, gap }
+}
+
+// The words after which a number begins a list. After others it may end a name, as in "Apollo 13".
+const list_leads: List<Text> = ["", "see", "with", "of", "to", "in", "for", "like", "and", "both"]
+
+// Says whether a number in a list surely takes the direction at the list's end. It does in
+// "17- and 23-Across" and "See 17 and 23 Across", but may not in "At 17, 23 Across won gold".
+fn shares_direction(links: [Link], at: Size, lead: Str) -> Bool {
+  if links[at].joiner is :range { return false }
+  if links[at].has_dash { return true }
+  links[links.size - 1].joiner is :conjunction and (at > 0 or list_leads.has(lead))
+}
+
+// Returns the last word in small letters, with any hyphen that ends it.
+fn word_before(before: Str) -> Text {
+  (rest, _) = unicode.split_suffix_where(before, char => char.is_space())
+  (_, word) = unicode.split_suffix_where(rest, char => unicode.is_letter(char) or char == '-')
+  word.lower_ascii()
+}
+
+// The direction that follows a mention's numbers, and the bytes that it takes up.
+data Ending { direction: Direction?, is_certain: Bool, start: Size, end: Size }
+
+table Spelling | across: Str | down: Str {
+  full         | "Across"    | "Down"
+  plural       | "Acrosses"  | "Downs"
+  short        | "Ac"        | "Dn"
+  initial      | "A"         | "D"
+}
+
+fn Spelling.word(self, direction: Direction) -> Str {
+  match direction {
+    :across => @across
+    :down => @down
+  }
+}
+
+fn spelling_of(word: Str) -> (Spelling, Direction)? {
+  for spelling in Spelling.all {
+    for direction in Direction.all {
+      if word.equals_no_case_ascii(spelling.word(direction)) { return (spelling, direction) }
+    }
+  }
+
+  none
+}
+
+fn read_ending(text: Str, number_end: Size, follows_see: Bool) -> Ending? {
+  var start = skip_spaces(text, number_end)
+  has_dash = accept(text, edit start, dashes)
+  is_apart = start > number_end and not has_dash
+  word = word_at(text, start)
+  (spelling, direction) = try spelling_of(word)
+  if spelling is :initial and is_apart { return none }  // As in "Is 12 a prime?"
+
+  end = start + word.size
+  if end_of_other_direction(text, end, word) is some(both_end) {
+    return Ending { direction: none, is_certain: false, start, end: both_end }
+  }
+
+  could_be_prose = is_apart and word is "down" | "downs" and not follows_see  // "2 down, 1 to go"
+  Ending { direction, is_certain: spelling is :full | :plural and not could_be_prose, start, end }
+}
+
+// Returns the end of the "and Down" in "12 Across and Down", or the like.
+fn end_of_other_direction(text: Str, word_end: Size, word: Str) -> Size? {
+  var at = skip_spaces(text, word_end)
+  if not accept(text, edit at, conjunctions) { return none }
+  _ = accept(text, edit at, dashes)
+  other = word_at(text, at)
+  if other == opposite_word(word) { at + other.size } else { none }
+}
+
+fn word_at(text: Str, start: Size) -> Str {
+  unicode.split_prefix_where(text[start..], char => unicode.is_letter(char) or char.is_digit()).0
+}
+
+// Turns "Across" into "Down" or "downs" into "acrosses", and so on. It's none for any other word.
+pub fn opposite_word(word: Str) -> Text? {
+  (spelling, direction) = try spelling_of(word)
+  other = spelling.word(direction.opposite())
+  if word == word.lower_ascii() { return other.lower_ascii() }
+  if word == word.upper_ascii() { other.upper_ascii() } else { other }
+}

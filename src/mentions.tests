@@ -1,0 +1,72 @@
+import ./samples { Token, clue_of }
+
+// Lists each number with a letter for its direction, and ~ if it's doubtful or ! if it's flagged.
+fn found(text: Str) -> Text {
+  var listed = List<Text>()
+  for piece in parse(text) {
+    :mention(mention) = piece else continue
+    letter = match mention.direction {
+      some(:across) => "A"
+      some(:down) => "D"
+      none => ""
+    }
+
+    for member in mention.members {
+      mark = match member.standing {
+        :certain => ""
+        :doubtful => "~"
+        :flagged => "!"
+      }
+
+      listed.push("{member.number}{letter}{mark}")
+    }
+  }
+
+  listed.join(" ")
+}
+
+test "the usual ways to write a mention are certain" {
+  expect found(
+    each("12 Across", "See 12-Across.", "(12-across's)", "12 ACROSS", "12 across", "12Across")
+  ) == "12A"
+  expect found(
+    each("12\u{a0}Across", "12\u{2011}Across", "12\nAcross", "Some 12-Acrosses", "“12–Across”")
+  ) == "12A"
+  expect found(each("3 Down", "3-down", "See 3 down", "Two 3-Downs")) == "3D"
+  expect found("12 Across, 3-Down and 4 Across/5 Down") == "12A 3D 4A 5D"
+}
+
+test "a list shares its direction" {
+  expect found(each("17-, 23- and 45-Across", "Theme of 17, 23, and 45 Across", "17/23/45 Across"))
+    == "17A 23A 45A"
+  expect found(each("Apollo 1- or 2-Down", "1 & 2 Down", "1-/2-Down", "With 1-, 2-Down")) == "1D 2D"
+}
+
+test "what might be ordinary words is doubtful" {
+  expect found(each("3D movie", "3-D", "3dn", "3 down, 1 to go", "3 downs")) == "3D~"
+  expect found(each("At 13, 5 Across won", "Apollo 13 and 5 Across", "Catch-13 or 5-Across"))
+    == "13A~ 5A"
+  expect found(each("1 through 5 Down", "1-5 Down")) == "1D~ 5D"
+  expect found(each("See 12", "12 Across and Down", "12-Down/-Across")) == "12~"
+}
+
+test "other numbers aren't mentions" {
+  expect found(each("10 Downing Street", "U2 down", "$5 Down", "2.5 across", "Is 12 a prime?"))
+    == ""
+  expect found(each("Pets (3,4)", "1,000 Down", "99999999999999999999 Down", "[12] Down", "1 2"))
+    == ""
+}
+
+test "a flag is found wherever it is" {
+  expect found("[17?]- and 23-Across") == "17A! 23A"
+  expect found("x[3?]D") == "3D!"
+  expect found("Like [12?]") == "12!"
+}
+
+expect opposite_word("Across") == "Down" and opposite_word("DOWN") == "ACROSS"
+expect opposite_word("downs") == "acrosses" and opposite_word("up") is none
+
+test "the pieces of a clue make up all of it" (tokens: List<Token>, other: Text) {
+  text = clue_of(tokens) + other
+  expect format(parse(text)) == text
+}
