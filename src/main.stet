@@ -2,9 +2,12 @@
 import cli
 import io
 import system
+import ./attention
 import ./files
 import ./grid_text
+import ./puzzle { Puzzle }
 import ./puzzle_text
+import ./report
 
 // Builds, prints and revises crosswords in Across Lite's .puz format.
 data Options {
@@ -15,6 +18,7 @@ data Options {
 type Command =
   | build(text: cli.File, Build)    // make a .puz file from a puzzle typed as text
   | print(puzzle: cli.File, Print)  // print a puzzle, as the text that build reads
+  | check(puzzle: cli.File)         // list the clues that need attention
 
 data Build {
   out: cli.File,  // the .puz file to write
@@ -28,32 +32,47 @@ data Print {
 Options is cli.Cli { command as "COMMAND" }
 Build is cli.Cli { out as "-o --out FILE" }
 
+const unfinished: u8 = 1
 const refused: u8 = 2
 const output_lost: u8 = 3
 
-fn run(options: Options) -> Text {
+data Outcome { output: Text, exit_code: u8 = 0 }
+
+// Every command that saves a puzzle ends with this, so none can call an unfinished one done.
+fn verdict(puzzle: Puzzle) -> Outcome {
+  concerns = attention.concerns(puzzle)
+  Outcome {
+    output: report.of_concerns(concerns),
+    exit_code: if concerns.is_empty() { 0 } else { unfinished },
+  }
+}
+
+fn run(options: Options) -> Outcome {
   match options.command {
     :build(text, build) => {
       puzzle = files.load_typed_puzzle(text)
       files.save_puzzle(puzzle, build.out, [text], build.replace)
-      ""
+      verdict(puzzle)
     }
     :print(file, print) => {
       puzzle = files.load_puzzle(file, options.ignore_checksums)
-      if print.grid { grid_text.format(puzzle.grid) } else { puzzle_text.format(puzzle) }
+      Outcome {
+        output: if print.grid { grid_text.format(puzzle.grid) } else { puzzle_text.format(puzzle) },
+      }
     }
+    :check(file) => verdict(files.load_puzzle(file, options.ignore_checksums))
   }
 }
 
 fn main() -> u8 {
   options = cli.read<Options>("xword") catch e { return cli.report(e) }
-  output = run(options) catch e {
+  outcome = run(options) catch e {
     return io.report(refused, "xword: {system.unquoted_line(e.message)}")
   }
 
-  io.with_stdout(add => add(output)) catch e {
+  io.with_stdout(add => add(outcome.output)) catch e {
     return io.report(output_lost, "xword: the output is incomplete: {e}")
   }
 
-  0
+  outcome.exit_code
 }

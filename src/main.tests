@@ -46,6 +46,21 @@ test "print gives back what was built" with scenarios {
   })
 }
 
+const finished = "Finished: every answer has a clue, and no mention is flagged.\n"
+
+test "build and check say whether a puzzle is finished" with scenarios {
+  with_puzzle(() => {
+    expect run_command("check a.puz") == CommandResult { stdout: finished }
+    draft = CommandResult {
+      exit_code: 1,
+      stdout: "Needs attention:\n  1 Across AB:\n    needs a clue\n",
+    }
+
+    expect run_command("build blank.txt -o b.puz") == draft
+    expect run_command("check b.puz") == draft
+  })
+}
+
 test "build overwrites a file only when asked, and never its input" with scenarios {
   with_puzzle(() => {
     expect run_command("build blank.txt -o a.puz")

@@ -1,0 +1,60 @@
+// What stands between a puzzle and being finished.
+import unicode
+import ./grid { Entry, Label }
+import ./mentions { Mention }
+import ./puzzle { Puzzle }
+
+// Where a text that may have mentions comes from.
+pub type Place = title | notes | clue(Entry)
+
+pub type Fault = no_clue | flagged(Mention) | no_target(Label)
+
+pub data Concern { place: Place, text: Text, faults: List<Fault> }
+
+pub fn is_unwritten(clue: Str) -> Bool { unicode.trim(clue).is_empty() }
+
+// A puzzle is finished if this is empty.
+pub fn concerns(puzzle: Puzzle) -> List<Concern> {
+  positions = puzzle.grid.positions()
+  var found = List<Concern>()
+  for (place, text) in [(Place.title, puzzle.about.title), (Place.notes, puzzle.about.notes)] {
+    faults = mention_faults(text, positions)
+    if not faults.is_empty() { found.push(Concern { place, text, faults }) }
+  }
+
+  for at, text in puzzle.clues {
+    faults: List<Fault> = if is_unwritten(text) {
+      [:no_clue]
+    } else {
+      mention_faults(text, positions)
+    }
+
+    if not faults.is_empty() {
+      found.push(Concern { place: :clue(puzzle.grid.entries[at]), text, faults })
+    }
+  }
+
+  found
+}
+
+fn mention_faults(text: Str, positions: Map<Label, Size>) -> List<Fault> {
+  var faults = List<Fault>()
+  for piece in mentions.parse(text) {
+    if piece is :mention(mention) { faults.append(faults_of(mention, positions)) }
+  }
+
+  faults
+}
+
+fn faults_of(mention: Mention, positions: Map<Label, Size>) -> List<Fault> {
+  var faults = List<Fault>()
+  if mention.members.any(member => member.standing is :flagged) { faults.push(:flagged(mention)) }
+
+  direction = mention.direction else return faults
+  for member in mention.members {
+    label = Label { number: member.number, direction }
+    if member.standing is :certain and not positions.has(label) { faults.push(:no_target(label)) }
+  }
+
+  faults
+}
