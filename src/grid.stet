@@ -47,6 +47,20 @@ pub type Grid {
   pub readonly squares: List<Square>,  // These go row by row.
   pub readonly entries: List<Entry>,   // These go by number, Across first, as a file's clues do.
 }
+  claim are_distinct(@entries)
+
+pub spec fn start_alike(a: Entry, b: Entry) -> Bool {
+  a.row == b.row and a.column == b.column and a.label.direction == b.label.direction
+}
+
+// No two answers have the same label, or run the same way from the same square.
+spec fn are_distinct(entries: [Entry]) -> Bool {
+  every i, a in entries {
+    every j, b in entries {
+      if i != j { a.label != b.label and not start_alike(a, b) }
+    }
+  }
+}
 
 pub fn Grid.new(width: Side, height: Side, take squares: List<Square>) -> Grid {
   require squares.size == width * height
@@ -67,16 +81,26 @@ pub fn Grid.positions(self) -> Map<Label, Size> {
 
 // Each square that starts an answer takes the next number, in reading order.
 fn Grid.numbered_entries(self) -> List<Entry> {
+  claim are_distinct(result)
+
   var entries = List<Entry>(), number = 1
   for row in 0..@height {
+    invariant are_distinct(entries)
+    invariant every entry in entries { entry.label.number < number and entry.row < row }
+
     for column in 0..@width {
-      count_before = entries.size
-      for direction in Direction.all {
-        answer = @answer_from(row, column, direction) else continue
-        entries.push(Entry { label: Label { number, direction }, row, column, answer })
+      invariant are_distinct(entries)
+      invariant every entry in entries {
+        entry.label.number < number and (entry.row, entry.column) < (row, column)
       }
 
-      if entries.size > count_before { number += 1 }
+      starting = Direction.all.filter_map(direction => {
+        answer = try @answer_from(row, column, direction)
+        Entry { label: Label { number, direction }, row, column, answer }
+      })
+
+      if not starting.is_empty() { number += 1 }
+      entries.append(starting)
     }
   }
 
