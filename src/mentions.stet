@@ -75,6 +75,7 @@ fn number_at(text: Str, start: Size) -> Number? {
   if not is_flagged and continues_token(text[..start]) { return none }
 
   end = text.skip(digits_start, ascii_set("0123456789"))
+  if text[end..].bytes is ['.' | ':', '0'..='9', ..] { return none }
   value = try text[digits_start..end].to_int()
   if not is_flagged { return Number { value, is_flagged, start, end } }
   if text[end..].starts_with("?]") {
@@ -149,7 +150,10 @@ fn read_mention(text: Str, links: [Link], last: Number) -> (Mention, Size)? {
   lead = word_before(text[..start])
   ending = read_ending(text, last.end, follows_see: lead == "see") else {
     has_flag = last.is_flagged or links.any(link => link.number.is_flagged)
-    if lead != "see" and not has_flag { return none }
+
+    // It isn't in "See 3rd base".
+    is_pointer = lead == "see" and word_at(text, last.end).is_empty()
+    if not is_pointer and not has_flag { return none }
     Ending { direction: none, is_certain: false, start: last.end, end: last.end }
   }
 
@@ -232,7 +236,7 @@ fn read_ending(text: Str, number_end: Size, follows_see: Bool) -> Ending? {
   if spelling is :initial and is_apart { return none }  // As in "Is 12 a prime?"
 
   end = start + word.size
-  if end_of_other_direction(text, end, word) is some(both_end) {
+  if end_of_second_direction(text, end, word) is some(both_end) {
     return Ending { direction: none, is_certain: false, start, end: both_end }
   }
 
@@ -240,13 +244,14 @@ fn read_ending(text: Str, number_end: Size, follows_see: Bool) -> Ending? {
   Ending { direction, is_certain: spelling is :full | :plural and not could_be_prose, start, end }
 }
 
-// Returns the end of the "and Down" in "12 Across and Down", or the like.
-fn end_of_other_direction(text: Str, word_end: Size, word: Str) -> Size? {
+// Returns the end of the "and Down" in "12 Across and Down", or the like. "12 Down and Down Under"
+// counts too, or turning it would leave text that's read differently the next time.
+fn end_of_second_direction(text: Str, word_end: Size, word: Str) -> Size? {
   var at = skip_spaces(text, word_end)
   if not accept(text, edit at, conjunctions) { return none }
   _ = accept(text, edit at, dashes)
   other = word_at(text, at)
-  if other == opposite_word(word) { at + other.size } else { none }
+  if other == word or other == opposite_word(word) { at + other.size } else { none }
 }
 
 fn word_at(text: Str, start: Size) -> Str {

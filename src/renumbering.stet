@@ -1,0 +1,112 @@
+// Brings the mentions in a clue up to date after a revision.
+import ./grid { Direction, Label }
+import ./mentions { Member, Mention }
+
+// What each label of the old grid has become. It's none if that answer has no match.
+pub type Moves = Map<Label, Label?>
+
+pub fn update_text(text: Str, moves: Moves) -> Text {
+  var pieces = mentions.parse(text)
+  for edit piece in pieces {
+    if edit piece is :mention(mention) { mention = update(mention, moves) }
+  }
+
+  mentions.format(pieces)
+}
+
+fn update(mention: Mention, moves: Moves) -> Mention {
+  claim result.members.size == mention.members.size
+
+  // A number that isn't flagged is the current one of every answer that it used to name.
+  claim every at, was in mention.members {
+    every direction: Direction {
+      if result.members[at].standing is not :flagged and may_name(mention, direction) {
+        if moves.get(Label { number: was.number, direction }) is some(now) {
+          now == Label {
+            number: result.members[at].number,
+            direction: result.direction else direction,
+          }
+        }
+      }
+    }
+  }
+
+  // A flag is never cleared, and only a certain mention ever has its number changed.
+  claim every at, was in mention.members {
+    if was.standing is :flagged { result.members[at] == was }
+  }
+
+  claim every at, was in mention.members {
+    if was.standing is :doubtful { result.members[at].number == was.number }
+  }
+
+  // A certain mention of nothing is flagged, so that it can't come to name some new answer. One
+  // whose target is matched isn't flagged, unless that has turned and the rest of its list hasn't.
+  claim every at, was in mention.members {
+    if was.standing is :certain and mention.direction is some(direction) {
+      (result.members[at].standing is :certain)
+        == (moves.get(Label { number: was.number, direction }) is some(some(now))
+          and result.direction == now.direction)
+    }
+  }
+
+  direction = mention.direction else return Mention {
+    ..mention,
+    members: mention.members.map(member => update_undirected(member, moves)),
+  }
+
+  var now = direction, word = mention.word
+  if have_all_turned(mention.members, direction, moves) {
+    now = direction.opposite()
+    word = mentions.opposite_word(word) else panic("a mention's direction is read from its word")
+  }
+
+  members = mention.members.map(member => update_member(member, direction, now, moves))
+  Mention { members, direction: now, word }
+}
+
+spec fn may_name(mention: Mention, direction: Direction) -> Bool {
+  mention.direction is none or mention.direction == direction
+}
+
+// A list has one word for its direction, so that can change only if it suits every number.
+fn have_all_turned(members: [Member], direction: Direction, moves: Moves) -> Bool {
+  members.all(member => {
+    member.standing is :certain
+      and moves.get(Label { number: member.number, direction }) is some(some(now))
+      and now.direction != direction
+  })
+}
+
+// The mention's direction was `direction`, and is now `new_direction`.
+fn update_member(
+  member: Member,
+  direction: Direction,
+  new_direction: Direction,
+  moves: Moves,
+) -> Member {
+  label = Label { number: member.number, direction }
+  match member.standing {
+    :flagged => member
+    :doubtful => if is_undisturbed(label, moves) { member } else { flag(member) }
+    :certain => match moves.get(label) {
+      some(some(now)) if now.direction == new_direction => Member { ..member, number: now.number }
+      else => flag(member)
+    }
+  }
+}
+
+fn update_undirected(member: Member, moves: Moves) -> Member {
+  is_current = Direction.all.all(
+    direction => is_undisturbed(Label { number: member.number, direction }, moves)
+  )
+  if is_current { member } else { flag(member) }
+}
+
+// The label names the same answer as before, or it named none.
+fn is_undisturbed(label: Label, moves: Moves) -> Bool {
+  now = moves.get(label) else return true
+  now == label
+}
+
+fn flag(member: Member) -> Member { Member { ..member, standing: :flagged } }

@@ -1,0 +1,84 @@
+import ./samples { Token, clue_of }
+
+fn across(number: Int) -> Label { Label { number, direction: :across } }
+fn down(number: Int) -> Label { Label { number, direction: :down } }
+
+fn updated(text: Str) -> Text {
+  var moves = Moves()
+  moves[across(1)] = across(1)
+  moves[across(2)] = across(3)
+  moves[across(3)] = across(2)
+  moves[across(4)] = none
+  moves[across(5)] = down(50)
+  moves[across(6)] = down(60)
+  moves[down(1)] = down(1)
+  moves[down(3)] = across(10)
+  update_text(text, moves)
+}
+
+test "a mention follows its target, and keeps its spelling" {
+  expect updated("2 Across, not 3-across or 1 DOWN") == "3 Across, not 2-across or 1 DOWN"
+  expect updated("See 1-, 2- and 3-Across.") == "See 1-, 3- and 2-Across."
+}
+
+test "a mention turns with its target" {
+  expect updated("5 Across, 6-ACROSS, 3-downs") == "50 Down, 60-DOWN, 10-acrosses"
+  expect updated("5- and 6-Across") == "50- and 60-Down"
+}
+
+test "a target that leaves its list's direction is flagged" {
+  expect updated("2- and 5-Across") == "3- and [5?]-Across"
+  expect updated("4- and 5-Across") == "[4?]- and [5?]-Across"
+}
+
+test "a target that's gone, or never was, is flagged" {
+  expect updated("4 Across and 10 Across") == "[4?] Across and [10?] Across"
+}
+
+test "a flag stays, though its number names an answer" {
+  expect updated("[1?] Across, [2?] Across") == "[1?] Across, [2?] Across"
+}
+
+test "a doubtful mention is flagged if it would be stale, and otherwise left" {
+  expect updated("3D, 1D, 9D, 3 down") == "[3?]D, 1D, 9D, [3?] down"
+  expect updated("At 2, 3 Across won") == "At [2?], 2 Across won"
+  expect updated("See 1; see 2; see 9; 3 Across/Down") == "See 1; see [2?]; see 9; [3?] Across/Down"
+}
+
+test "updating a mention doesn't change how the words around it are read" {
+  expect updated("3-Down and -Down") == "[3?]-Down and -Down"
+  expect updated("See 2.3 Across, see 3rd base") == "See 2.3 Across, see 3rd base"
+}
+
+type Number = Int where 1 <= it <= 3
+data Target { number: Number, direction: Direction }
+
+fn Target.label(self) -> Label { Label { number: @number, direction: @direction } }
+
+// Each number that's mentioned, with its direction and whether it's flagged.
+fn numbers(pieces: [mentions.Piece]) -> List<(Int, Direction?, Bool)> {
+  var found = List<(Int, Direction?, Bool)>()
+  for piece in pieces {
+    :mention(mention) = piece else continue
+    for member in mention.members {
+      found.push((member.number, mention.direction, member.standing is :flagged))
+    }
+  }
+
+  found
+}
+
+// The claims are about mentions, and the next revision has only the text to go by.
+test "updated text reads back as the updated mentions" (
+  tokens: List<Token>,
+  pairs: List<(Target, Target?)>,
+) {
+  moves = Map.of(pairs, ((from, to)) => (from.label(), to?.label()))
+  text = clue_of(tokens)
+  var pieces = mentions.parse(text)
+  for edit piece in pieces {
+    if edit piece is :mention(mention) { mention = update(mention, moves) }
+  }
+
+  expect numbers(mentions.parse(update_text(text, moves))) == numbers(pieces)
+}
