@@ -1,0 +1,66 @@
+import ./grid { Entry }
+import ./samples { Sketch, Tile, grid_of }
+
+test "clues and mentions follow their answers when a black square moves" {
+  about = About { title: "For 3-Across", author: "3 Across", notes: "See 2 Down" }
+  before = Puzzle(about, grid_of("CAT A## BOW"), ["Pet", "Ride for 1-Across", "Knot"])
+  after = revise(before, grid_of("CAT A#O BOW")).puzzle
+  expect after.clues == ["Pet", "Ride for 1-Across", "", "Knot"]
+
+  back = revise(
+    Puzzle(about, after.grid, ["Not 3 Across", "Taxi", "Pull", "Not 2 Down"]),
+    before.grid,
+  ).puzzle
+  expect back.clues == ["Not 2 Across", "Taxi", "Not [2?] Down"]
+  expect back.about == About { title: "For 2-Across", author: "3 Across", notes: "See [2?] Down" }
+}
+
+test "a flag outlasts a revision that brings its number back" {
+  before = Puzzle(About {}, grid_of("CAT#DOG"), ["Foe of 2 Across", "Pooch"])
+  shorter = revise(before, grid_of("CAT####")).puzzle
+  expect revise(shorter, grid_of("CAT#EMU")).puzzle.clues == ["Foe of [2?] Across", ""]
+}
+
+// The slow and obvious way to find an entry in the new grid.
+fn model_match(entry: Entry, before: Grid, after: Grid) -> Entry? {
+  candidates = after.entries.filter(other => other.answer == entry.answer)
+  if candidates.size == 1 and before.entries.count(other => other.answer == entry.answer) == 1 {
+    return candidates[0]
+  }
+
+  if (before.width, before.height) != (after.width, after.height) { return none }
+  candidates.first_where(other => {
+    (other.row, other.column, other.label.direction)
+      == (entry.row, entry.column, entry.label.direction)
+  })
+}
+
+// Each clue names its own old place, and mentions the next answer.
+fn compare_with_model(before: Grid, after: Grid) {
+  var clues = List<Text>(), expected = List.filled(after.entries.size, Text())
+  for at, entry in before.entries {
+    target = before.entries[(at + 1) % before.entries.size]
+    clues.push("Clue #{at}; not {target.label}")
+
+    found = model_match(entry, before, after) else continue
+    mention = match model_match(target, before, after) {
+      some(moved) => "{moved.label}"
+      none => "[{target.label.number}?] {target.label.direction.title}"
+    }
+
+    expected[after.entries.find(found) else panic("it came from there")] =
+      "Clue #{at}; not {mention}"
+  }
+
+  expect revise(Puzzle(About {}, before, clues), after).puzzle.clues == expected
+}
+
+test "any new grid gets the clues that a model gives it" (before: Sketch, after: Sketch) {
+  compare_with_model(before.grid(), after.grid())
+}
+
+test "so does a grid with a few squares changed" (before: Sketch, changes: [(u8, Tile); 2]) {
+  var after = copy before
+  for (at, tile) in changes { after.tiles[Int(at) % (before.width * before.height)] = tile }
+  compare_with_model(before.grid(), after.grid())
+}
