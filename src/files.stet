@@ -1,6 +1,8 @@
 // All of the program's reading and saving.
 import cli
 import io
+import ./grid { Grid }
+import ./grid_text
 import ./puz
 import ./puz_file
 import ./puzzle { Puzzle }
@@ -17,6 +19,11 @@ pub fn load_puzzle(file: cli.File, ignores_checksums: Bool) -> Puzzle {
 pub fn load_typed_puzzle(file: cli.File) -> Puzzle {
   text = read_text(file)
   puzzle_text.parse(text) catch e { fail refusal(file, "{e}") }
+}
+
+pub fn load_typed_grid(file: cli.File) -> Grid {
+  text = read_text(file)
+  grid_text.parse(grid_text.lines_of(text)) catch e { fail refusal(file, "{e}") }
 }
 
 fn read_text(file: cli.File) -> Text {

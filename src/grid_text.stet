@@ -65,9 +65,9 @@ fn parse_row(line: Line) -> List<Square> {
   row
 }
 
-pub const square_examples = "A, #, [HEART] or (A)"
+const square_examples = "A, #, [HEART] or (A)"
 
-pub fn parse_square(typed: [u8]) -> Square? {
+fn parse_square(typed: [u8]) -> Square? {
   match typed {
     ['#'] | ['.'] => :black
     [_] => white(typed, is_circled: false)
@@ -95,4 +95,33 @@ fn format_square(square: Square) -> Text {
       letters
     }
   }
+}
+
+// Returns the grid with changes such as "r3c4=#" made in order. Rows and columns count from 1.
+pub fn with_changes(grid: Grid, changes: [Text]) -> Grid {
+  var squares = copy grid.squares
+  for change in changes {
+    (row, column, square) = parse_change(change) else fail Mistake {
+      line: none,
+      message: "{change} should look like r3c4=SQUARE, with a square like {square_examples}",
+    }
+
+    if not (1 <= row <= grid.height and 1 <= column <= grid.width) {
+      fail Mistake {
+        line: none,
+        message: "{change} is outside the grid, which ends at r{grid.height}c{grid.width}",
+      }
+    }
+
+    squares[(row - 1) * grid.width + column - 1] = square
+  }
+
+  Grid(grid.width, grid.height, squares)
+}
+
+fn parse_change(change: Str) -> (Int, Int, Square)? {
+  (place, square) = change.cut('=')
+  name = place.lower_ascii()
+  (row, column) = (try name.strip_prefix("r")).cut('c')
+  (try row.to_int(), try (try column).to_int(), try parse_square(try square))
 }

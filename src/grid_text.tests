@@ -24,3 +24,18 @@ test "a side may have 255 squares, and no more" {
 test "a printed grid reads back the same" (sketch: Sketch) {
   expect parse(lines_of(format(sketch.grid()))) == sketch.grid()
 }
+
+fn changed(changes: [Text]) -> Text {
+  format(with_changes(parse(lines_of("(A)BC\nDEF")), changes)) catch e { "{e}" }
+}
+
+test "a change replaces one whole square" {
+  expect changed(["r1c1=x", "R2C3=#", "r1c3=(one)", "r2c1=?", "r2c1=="]) == "XB(ONE)\n=E#\n"
+}
+
+test "a wrong change is refused" {
+  outside = each("r0c1=A", "r3c1=A", "r1c4=A", "r1c-1=A")
+  expect changed([outside]) == "{outside} is outside the grid, which ends at r2c3"
+  expect changed([each("r1c1", "r1c1=", "r1c1=AB", "r1=A", "1,1=A")])
+    .contains("should look like r3c4=")
+}

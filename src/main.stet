@@ -3,11 +3,12 @@ import cli
 import io
 import system
 import ./attention
-import ./files
+import ./files { Refusal }
 import ./grid_text
 import ./puzzle { Puzzle }
 import ./puzzle_text
 import ./report
+import ./revision
 
 // Builds, prints and revises crosswords in Across Lite's .puz format.
 data Options {
@@ -16,9 +17,10 @@ data Options {
 }
 
 type Command =
-  | build(text: cli.File, Build)    // make a .puz file from a puzzle typed as text
-  | print(puzzle: cli.File, Print)  // print a puzzle, as the text that build reads
-  | check(puzzle: cli.File)         // list the clues that need attention
+  | build(text: cli.File, Build)      // make a .puz file from a puzzle typed as text
+  | print(puzzle: cli.File, Print)    // print a puzzle, as the text that build reads
+  | revise(puzzle: cli.File, Revise)  // change the grid, keeping each clue with its answer
+  | check(puzzle: cli.File)           // list the clues that need attention
 
 data Build {
   out: cli.File,  // the .puz file to write
@@ -29,8 +31,19 @@ data Print {
   grid: Bool,  // print only the grid
 }
 
+data Revise {
+  grid: cli.File?,  // a text file with the new grid, as print --grid writes it
+  set: List<Text>,  // change one square, as in r3c4=# or r3c5=E
+  out: cli.File,    // the .puz file to write
+  replace: Bool,    // overwrite it if it exists
+} where grid is not none or set.size > 0, "revise needs --grid or --set"
+
 Options is cli.Cli { command as "COMMAND" }
 Build is cli.Cli { out as "-o --out FILE" }
+
+Revise is cli.Cli {
+  grid as "--grid FILE", set as "--set CHANGE", out as "-o --out FILE"
+}
 
 const unfinished: u8 = 1
 const refused: u8 = 2
@@ -60,8 +73,25 @@ fn run(options: Options) -> Outcome {
         output: if print.grid { grid_text.format(puzzle.grid) } else { puzzle_text.format(puzzle) },
       }
     }
+    :revise(file, changes) => revise(file, changes, options.ignore_checksums)
     :check(file) => verdict(files.load_puzzle(file, options.ignore_checksums))
   }
+}
+
+fn revise(file: cli.File, options: Revise, ignores_checksums: Bool) -> Outcome {
+  before = files.load_puzzle(file, ignores_checksums)
+  var grid = before.grid, inputs: List<cli.File> = [file]
+  if options.grid is some(grid_file) {
+    grid = files.load_typed_grid(grid_file)
+    inputs.push(grid_file)
+  }
+
+  grid = grid_text.with_changes(grid, options.set) catch e { fail Refusal { message: "--set {e}" } }
+  revised = revision.revise(before, grid)
+  files.save_puzzle(revised.puzzle, options.out, inputs, options.replace)
+
+  outcome = verdict(revised.puzzle)
+  Outcome { ..outcome, output: report.of_revision(before, revised) + outcome.output }
 }
 
 fn main() -> u8 {

@@ -98,9 +98,76 @@ test "a wrong checksum is refused unless it's ignored" with scenarios {
   })
 }
 
+test "revise writes the new puzzle, and accounts for every clue" with scenarios {
+  with_puzzle(() => {
+    expect run_command("revise a.puz --set r1c1=# -o b.puz") == CommandResult {
+      exit_code: 1,
+      stdout: """
+        Kept 2 of 4 clues.
+
+        Mentions changed:
+          2 Down TOWEL: Dryer for a wet [1?]-Across
+
+        Set aside, from these places in the old grid:
+          1 Across CAT: Pet
+            this answer is no longer in the grid
+          1 Down CAB: Taxi
+            this answer is no longer in the grid
+
+        Needs attention:
+          1 Across AT:
+            needs a clue
+          2 Down TOWEL: Dryer for a wet [1?]-Across
+            [1?]-Across is flagged, so check what it should point to
+          3 Down AB:
+            needs a clue
+
+        """,
+    }
+
+    expect run_command("print b.puz").stdout.contains("4 BOWEL: Gut")
+    expect run_command("print a.puz").stdout == typed
+  })
+}
+
+test "a flipped grid is still finished" with scenarios {
+  with_puzzle(() => {
+    write_file("grid", "(C)AB\nA#O\nTO[WEL]")
+    expect run_command("revise a.puz --grid grid -o b.puz") == CommandResult {
+      stdout: "Kept 4 of 4 clues.\n\nMentions changed:\n  3 Across TOWEL: Dryer for a wet 1-Down\n\n"
+        + finished,
+    }
+  })
+}
+
+test "a clue with no clear match is set aside with its mentions updated" with scenarios {
+  with_puzzle(() => {
+    write_file("grid", "TOWEL#TOWEL#DOG")
+    result =
+      run_command("revise a.puz --grid grid --set r1c13=C --set r1c14=A --set r1c15=T -o b.puz")
+    expect result.stdout.contains(
+      "  2 Down TOWEL: Dryer for a wet 3-Across\n    this answer is repeated, so its match is unclear\n"
+    )
+  })
+}
+
+test "revise never overwrites what it reads, and refuses a wrong change" with scenarios {
+  with_puzzle(() => {
+    write_file("grid", "AB")
+    input = each("a.puz", "grid")
+    expect run_command("revise a.puz --grid grid -o {input} --replace")
+      == refusal("{input}: this is an input, so choose another name for the output")
+    expect run_command("revise a.puz --set r4c1=A -o b.puz")
+      == refusal("--set r4c1=A is outside the grid, which ends at r3c3")
+    expect run_command("revise a.puz -o b.puz").stderr.contains("revise needs --grid or --set")
+    expect run_command("print a.puz").stdout == typed and read_file_bytes("b.puz") is none
+  })
+}
+
 table Writer | arguments: Str {
   build      | "build a.txt -o b.puz --replace"
   rebuild    | "build blank.txt -o a.puz --replace"
+  revise     | "revise a.puz --set r2c2=X -o b.puz --replace"
 }
 
 test "two commands at once act as if one ran after the other" (first: Writer, second: Writer)
