@@ -1,11 +1,8 @@
 // What stands between a puzzle and being finished.
 import unicode
-import ./grid { Entry, Label }
+import ./grid { Label }
 import ./mentions { Mention }
-import ./puzzle { Puzzle }
-
-// Where a text that may have mentions comes from.
-pub type Place = title | notes | clue(Entry)
+import ./puzzle { Place, Puzzle }
 
 pub type Fault = no_clue | flagged(Mention) | no_target(Label)
 

@@ -5,7 +5,7 @@ import ./grid { Grid }
 import ./grid_text
 import ./puz
 import ./puz_file
-import ./puzzle { Puzzle }
+import ./puzzle { Place, Puzzle }
 import ./puzzle_text
 
 // Why a command did nothing, in words for the user.
@@ -52,6 +52,37 @@ pub fn save_puzzle(puzzle: Puzzle, out: cli.File, inputs: [cli.File], may_replac
 
     fail Refusal { message: e.unquoted() }
   }
+}
+
+pub data Rewrite { puzzle: Puzzle, place: Place, replaced: Text }
+
+// Changes one text in place. The grid stays the same, so the file keeps a solver's progress and
+// all of its sections.
+pub fn rewrite(file: cli.File, place_name: Str, text: Str, ignores_checksums: Bool) -> Rewrite {
+  var done: Rewrite? = none
+  io.update(file.path(), contents => {
+    bytes = contents else fail io.error(file.path(), :missing)
+    stored = puz_file.decode(bytes, ignores_checksums)
+    var puzzle = puz.to_puzzle(stored)
+    place =
+      puzzle.place_named(place_name) else fail refusal(file, "it has no clue called {place_name}")
+    replaced = puzzle.rewrite(place, text)
+    done = Rewrite { puzzle, place, replaced }
+    puz_file.encode(puz_file.File {
+      ..stored,
+      title: puzzle.about.title,
+      clues: puzzle.clues,
+      notes: puzzle.about.notes,
+    })
+  }) catch e {
+    fail match e {
+      Refusal(refused) => refused
+      io.Error(failure) => Refusal { message: failure.unquoted() }
+      else => refusal(file, "{e}")
+    }
+  }
+
+  done else panic("an update that succeeds has called its function")
 }
 
 fn refusal(file: cli.File, reason: Str) -> Refusal {

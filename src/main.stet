@@ -3,6 +3,7 @@ import cli
 import io
 import system
 import ./attention
+import ./escapes
 import ./files { Refusal }
 import ./grid_text
 import ./puzzle { Puzzle }
@@ -20,7 +21,9 @@ type Command =
   | build(text: cli.File, Build)      // make a .puz file from a puzzle typed as text
   | print(puzzle: cli.File, Print)    // print a puzzle, as the text that build reads
   | revise(puzzle: cli.File, Revise)  // change the grid, keeping each clue with its answer
-  | check(puzzle: cli.File)           // list the clues that need attention
+  // rewrite one clue, such as 12A, or the title or the notes
+  | clue(puzzle: cli.File, place: Text, text: cli.AnyText)
+  | check(puzzle: cli.File)  // list the clues that need attention
 
 data Build {
   out: cli.File,  // the .puz file to write
@@ -52,10 +55,10 @@ const output_lost: u8 = 3
 data Outcome { output: Text, exit_code: u8 = 0 }
 
 // Every command that saves a puzzle ends with this, so none can call an unfinished one done.
-fn verdict(puzzle: Puzzle) -> Outcome {
+fn verdict(puzzle: Puzzle, preface: Str = "") -> Outcome {
   concerns = attention.concerns(puzzle)
   Outcome {
-    output: report.of_concerns(concerns),
+    output: preface + report.of_concerns(concerns),
     exit_code: if concerns.is_empty() { 0 } else { unfinished },
   }
 }
@@ -74,6 +77,10 @@ fn run(options: Options) -> Outcome {
       }
     }
     :revise(file, changes) => revise(file, changes, options.ignore_checksums)
+    :clue(file, place, text) => {
+      done = files.rewrite(file, place, escapes.unescape(text.text()), options.ignore_checksums)
+      verdict(done.puzzle, preface: report.of_rewrite(done.place, done.replaced))
+    }
     :check(file) => verdict(files.load_puzzle(file, options.ignore_checksums))
   }
 }
@@ -89,9 +96,7 @@ fn revise(file: cli.File, options: Revise, ignores_checksums: Bool) -> Outcome {
   grid = grid_text.with_changes(grid, options.set) catch e { fail Refusal { message: "--set {e}" } }
   revised = revision.revise(before, grid)
   files.save_puzzle(revised.puzzle, options.out, inputs, options.replace)
-
-  outcome = verdict(revised.puzzle)
-  Outcome { ..outcome, output: report.of_revision(before, revised) + outcome.output }
+  verdict(revised.puzzle, preface: report.of_revision(before, revised))
 }
 
 fn main() -> u8 {

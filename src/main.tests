@@ -3,6 +3,7 @@ import server/scenarios {
   CommandResult, check_all_or_nothing, check_concurrent, read_file, read_file_bytes, run_command,
   start_command, write_file,
 }
+import ./puz_file
 
 const typed = """
   Title: Café
@@ -164,10 +165,54 @@ test "revise never overwrites what it reads, and refuses a wrong change" with sc
   })
 }
 
+test "writing the missing and flagged clues finishes a revision" with scenarios {
+  with_puzzle(() => {
+    _ = run_command("revise a.puz --set r1c1=# -o b.puz")
+    expect run_command("clue b.puz 1a Near").exit_code == 1
+    expect run_command("clue b.puz '3 Down' '-solute start'").exit_code == 1
+    expect run_command("clue b.puz 2-Down 'Dryer ♥'") == CommandResult {
+      stdout: "Replaced:\n  2 Down TOWEL: Dryer for a wet [1?]-Across\n\n" + finished,
+    }
+
+    expect run_command("clue b.puz title 'See 9 Down'").exit_code == 1
+    expect run_command(`clue b.puz notes 'a\nb'`).exit_code == 1
+    expect run_command("print b.puz").stdout
+      == "Title: See 9 Down\nNotes: a\\nb\n\nGrid:\n#AT\nA#O\nBO[WEL]\n\nAcross:\n1 AT: Near\n4 BOWEL: Gut\n"
+        + "\nDown:\n2 TOWEL: Dryer ♥\n3 AB: -solute start\n"
+  })
+}
+
+test "clue refuses a place or a file that isn't there" with scenarios {
+  with_puzzle(() => {
+    expect run_command("clue a.puz 2A x") == refusal("a.puz: it has no clue called 2A")
+    expect run_command("clue a.txt 1A x") == refusal("a.txt: this isn't a .puz crossword")
+    expect run_command("clue b.puz 1A x") == refusal("b.puz: no such file or folder")
+    expect run_command("print a.puz").stdout == typed and read_file_bytes("b.puz") is none
+  })
+}
+
+fn stored(path: Str) -> puz_file.File {
+  puz_file.decode(read_file_bytes(path) else panic("it's missing"))
+}
+
+test "clue keeps a solver's progress and sections that it doesn't know" with scenarios {
+  with_puzzle(() => {
+    var file = stored("a.puz")
+    file.progress[0] = 'C'
+    file.sections.push(puz_file.Section { name: ['L', 'T', 'I', 'M'], body: "8,1".bytes })
+    write_file("a.puz", puz_file.encode(file))
+    expect run_command("clue a.puz 1D Hack").exit_code == 0
+    file.clues[1] = "Hack"
+    expect stored("a.puz") == file
+  })
+}
+
 table Writer | arguments: Str {
   build      | "build a.txt -o b.puz --replace"
   rebuild    | "build blank.txt -o a.puz --replace"
   revise     | "revise a.puz --set r2c2=X -o b.puz --replace"
+  across     | "clue a.puz 1A Tom"
+  down       | "clue a.puz 1D Hack"
 }
 
 test "two commands at once act as if one ran after the other" (first: Writer, second: Writer)

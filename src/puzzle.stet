@@ -1,4 +1,4 @@
-import ./grid { Grid }
+import ./grid { Entry, Grid }
 
 // The text that goes with a puzzle, apart from its clues.
 pub data About { title: Text = "", author: Text = "", copyright: Text = "", notes: Text = "" }
@@ -18,4 +18,37 @@ pub fn Puzzle.new(take about: About, take grid: Grid, take clues: List<Text>) ->
   proved require clues.size == grid.entries.size
 
   Puzzle { about, grid, clues }
+}
+
+// Where a text that may have mentions comes from.
+pub type Place = title | notes | clue(Entry)
+
+// Takes "title", "notes", or a label such as 12A, 12-Across or "12 down".
+pub fn Puzzle.place_named(self, typed: Str) -> Place? {
+  name = typed.lower_ascii().replace("-", "").replace(" ", "")
+  if name == "title" { return :title }
+  if name == "notes" { return :notes }
+
+  :clue(try @grid.entries.first_where(entry => {
+    direction = entry.label.direction.name
+    name == "{entry.label.number}{direction}" or name == "{entry.label.number}{direction[..1]}"
+  }))
+}
+
+// Returns the text that was there before.
+pub fn Puzzle.rewrite(edit self, place: Place, take text: Text) -> Text {
+  // No other answer's clue changes.
+  claim @grid == old @grid
+  claim every at, entry in @grid.entries {
+    @clues[at] == if place == :clue(entry) { old text } else { (old @clues)[at] }
+  }
+
+  match place {
+    :title => replace(edit @about.title, text)
+    :notes => replace(edit @about.notes, text)
+    :clue(entry) => {
+      at = @grid.entries.find(entry) else panic("the place is from another puzzle")
+      replace(edit @clues[at], text)
+    }
+  }
 }

@@ -1,7 +1,7 @@
 // The lists that the commands print for the columnist.
-import ./attention { Concern, Fault, Place, is_unwritten }
+import ./attention { Concern, Fault, is_unwritten }
 import ./escapes { escape }
-import ./puzzle { Puzzle }
+import ./puzzle { Place, Puzzle }
 import ./renumbering
 import ./revision { Revision }
 
@@ -51,6 +51,10 @@ fn clues_set_aside(before: Puzzle, revision: Revision) -> Text {
 
 fn section(heading: Str, lines: Str) -> Text {
   if lines.is_empty() { "" } else { "{heading}:\n{lines}\n" }
+}
+
+pub fn of_rewrite(place: Place, replaced: Str) -> Text {
+  if is_unwritten(replaced) { "" } else { section("Replaced", line(place, replaced)) }
 }
 
 pub fn of_concerns(concerns: [Concern]) -> Text {
