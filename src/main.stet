@@ -3,6 +3,7 @@ import cli
 import io
 import system
 import ./attention
+import ./drawing
 import ./escapes
 import ./files { Refusal }
 import ./grid_text
@@ -31,7 +32,8 @@ data Build {
 }
 
 data Print {
-  grid: Bool,  // print only the grid
+  grid: Bool,   // print only the grid
+  boxes: Bool,  // draw the grid in boxes, with its numbers
 }
 
 data Revise {
@@ -72,9 +74,7 @@ fn run(options: Options) -> Outcome {
     }
     :print(file, print) => {
       puzzle = files.load_puzzle(file, options.ignore_checksums)
-      Outcome {
-        output: if print.grid { grid_text.format(puzzle.grid) } else { puzzle_text.format(puzzle) },
-      }
+      Outcome { output: printed(puzzle, print) }
     }
     :revise(file, changes) => revise(file, changes, options.ignore_checksums)
     :clue(file, place, text) => {
@@ -82,6 +82,15 @@ fn run(options: Options) -> Outcome {
       verdict(done.puzzle, preface: report.of_rewrite(done.place, done.replaced))
     }
     :check(file) => verdict(files.load_puzzle(file, options.ignore_checksums))
+  }
+}
+
+fn printed(puzzle: Puzzle, options: Print) -> Text {
+  match (options.grid, options.boxes) {
+    (false, false) => puzzle_text.format(puzzle)
+    (false, true) => puzzle_text.format_with_boxes(puzzle)
+    (true, false) => grid_text.format(puzzle.grid)
+    (true, true) => drawing.draw(puzzle.grid)
   }
 }
 

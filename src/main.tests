@@ -47,6 +47,27 @@ test "print gives back what was built" with scenarios {
   })
 }
 
+test "print can draw the grid with its numbers" with scenarios {
+  boxes = """
+    +---+---+-----+
+    |1  |   |2    |
+    |(C)| A | T   |
+    +---+---+-----+
+    |   |###|     |
+    | A |###| O   |
+    +---+---+-----+
+    |3  |   |     |
+    | B | O | WEL |
+    +---+---+-----+
+
+    """
+  with_puzzle(() => {
+    expect run_command("print a.puz --grid --boxes") == CommandResult { stdout: boxes }
+    expect run_command("print a.puz --boxes")
+      == CommandResult { stdout: typed.replace("Grid:\n(C)AT\nA#O\nBO[WEL]\n", boxes) }
+  })
+}
+
 const finished = "Finished: every answer has a clue, and no mention is flagged.\n"
 
 test "build and check say whether a puzzle is finished" with scenarios {

@@ -1,4 +1,5 @@
 // A whole puzzle as text, which `print` writes and `build` reads. README.md has an example.
+import ./drawing
 import ./escapes { escape, unescape }
 import ./grid { Direction, Grid, Label }
 import ./grid_text { Line }
@@ -112,6 +113,11 @@ fn parse_clue(line: Str) -> TypedClue? {
 
 pub fn format(puzzle: Puzzle) -> Text {
   "{format_about(puzzle.about)}Grid:\n{grid_text.format(puzzle.grid)}{format_clues(puzzle)}"
+}
+
+// This is for reading, and `parse` doesn't take it.
+pub fn format_with_boxes(puzzle: Puzzle) -> Text {
+  format_about(puzzle.about) + drawing.draw(puzzle.grid) + format_clues(puzzle)
 }
 
 fn format_about(about: About) -> Text {
