@@ -1,0 +1,94 @@
+#!/usr/bin/env python3
+# Runs the largest grid through each command of the built program, $PROGRAM, and checks the files
+# with a reader of its own.
+import os
+import random
+import re
+import string
+import struct
+import subprocess
+
+SIDE = 255
+
+
+def run(exit_code, *arguments):
+    result = subprocess.run([os.environ["PROGRAM"], *arguments], capture_output=True, text=True)
+    assert result.returncode == exit_code, (arguments, result.returncode, result.stderr)
+    return result.stdout
+
+
+def checksum(data, total=0):
+    for byte in data:
+        total = ((total >> 1 | (total & 1) << 15) + byte) & 0xFFFF
+    return total
+
+
+def entries(rows):
+    """Returns (label, start, answer) for each answer, in the order of a file's clues."""
+    runs = []
+    columns = ["".join(column) for column in zip(*rows)]
+    for direction, lines in (("Across", rows), ("Down", columns)):
+        for at, line in enumerate(lines):
+            for found in re.finditer(r"[^.]{2,}", line):
+                square = (at, found.start()) if direction == "Across" else (found.start(), at)
+                runs.append((square, direction, found.group()))
+    numbers = {square: at + 1 for at, square in enumerate(sorted({run[0] for run in runs}))}
+    return [(f"{numbers[s]} {d}", (s, d), answer) for s, d, answer in sorted(runs)]
+
+
+def read_puz(path):
+    """Returns the rows and the clues of a file that has no title, notes or sections."""
+    with open(path, "rb") as file:
+        data = file.read()
+    width, height, count = struct.unpack_from("<BBH", data, 0x2C)
+    size = width * height
+    strings = data[0x34 + 2 * size :].split(b"\0")
+    assert len(strings) == count + 5
+    assert checksum(data[0x2C : 0x34 + 2 * size] + b"".join(strings)) == data[0] + 256 * data[1]
+    rows = [data[at : at + width].decode() for at in range(0x34, 0x34 + size, width)]
+    return rows, [clue.decode() for clue in strings[3 : 3 + count]]
+
+
+# A black square on every third diagonal gives the most answers, and nearly all are repeats.
+random.seed(1)
+rows = [
+    "".join("." if (r + c) % 3 == 2 else random.choice(string.ascii_uppercase) for c in range(SIDE))
+    for r in range(SIDE)
+]
+before = entries(rows)
+assert len(before) > 43_000
+
+# Each clue mentions the answer before it.
+clues = [f"Clue #{at}; not {before[at - 1][0]}" for at in range(len(before))]
+with open("a.txt", "w") as file:
+    print("Grid:", *rows, sep="\n", file=file)
+    for direction in ("Across", "Down"):
+        print(f"{direction}:", file=file)
+        for (label, _, _), clue in zip(before, clues):
+            if label.endswith(direction):
+                print(f"{label.split()[0]}. {clue}", file=file)
+
+run(0, "build", "a.txt", "-o", "a.puz")
+assert read_puz("a.puz") == (rows, clues)
+assert run(0, "print", "a.puz").count("Clue #") == len(clues)
+assert run(0, "print", "a.puz", "--boxes", "--grid").count("\n") == 3 * SIDE + 1
+
+# One more black square near the top shifts nearly every number. The answers that it cuts are gone,
+# and all of the others stay where they were.
+report = run(1, "revise", "a.puz", "--set", "r1c1=#", "-o", "b.puz")
+new_rows, new_clues = read_puz("b.puz")
+assert new_rows == ["." + rows[0][1:]] + rows[1:]
+labels = {(start, answer): label for label, start, answer in entries(new_rows)}
+expected = []
+for at, (_, start, answer) in enumerate(before):
+    target = before[at - 1]
+    if (start, answer) in labels:
+        mention = labels.get(target[1:], "[{}?] {}".format(*target[0].split()))
+        expected.append(f"Clue #{at}; not {mention}")
+    else:
+        assert clues[at].split(";")[0] + ";" in report
+assert new_clues == expected and len(expected) == len(clues) - 2
+
+assert "[1?] Down is flagged" in run(1, "check", "b.puz")
+run(0, "clue", "b.puz", entries(new_rows)[0][0], "Mended")
+assert read_puz("b.puz") == (new_rows, ["Mended"] + expected[1:])
