@@ -39,6 +39,7 @@ pub fn Mention.format(self) -> Text {
 }
 
 pub fn parse(text: Str) -> List<Piece> {
+  last_direction = last_direction_at(text)
   var pieces = List<Piece>(), done = 0, at = 0
   while at < text.size {
     first = number_at(text, at) else {
@@ -47,7 +48,7 @@ pub fn parse(text: Str) -> List<Piece> {
     }
 
     (links, last) = read_list(text, first)
-    if read_mention(text, links, last) is some((mention, end)) {
+    if read_mention(text, links, last, last.end < last_direction) is some((mention, end)) {
       pieces.push(:words(text[done..at]))
       pieces.push(:mention(mention))
       done = end
@@ -145,15 +146,22 @@ fn size_of_choice(text: Str, choices: [Text]) -> Size? {
 }
 
 // Returns the mention that a list of numbers makes, if it makes one, and where that ends.
-fn read_mention(text: Str, links: [Link], last: Number) -> (Mention, Size)? {
+fn read_mention(
+  text: Str,
+  links: [Link],
+  last: Number,
+  has_later_direction: Bool,
+) -> (Mention, Size)? {
   start = links.first()?.number.start else last.start
   lead = word_before(text[..start])
   ending = read_ending(text, last.end, follows_see: lead == "see") else {
     has_flag = last.is_flagged or links.any(link => link.number.is_flagged)
 
     // It isn't in "See 3rd base".
+    // "See 12" is a mention, but "See 3rd base" isn't.
     is_pointer = lead == "see" and word_at(text, last.end).is_empty()
-    if not is_pointer and not has_flag { return none }
+    is_waiting = has_later_direction and has_loose_dash(text, last)
+    if not (has_flag or is_pointer or is_waiting) { return none }
     Ending { direction: none, is_certain: false, start: last.end, end: last.end }
   }
 
@@ -168,6 +176,23 @@ fn read_mention(text: Str, links: [Link], last: Number) -> (Mention, Size)? {
     Mention { members, direction: ending.direction, word: text[ending.start..ending.end] },
     ending.end,
   )
+}
+
+// The first number in "17- but not 23-Across" has a dash that waits for a direction further on.
+fn has_loose_dash(text: Str, number: Number) -> Bool {
+  size = size_of_choice(text[number.end..], dashes) else return false
+  word_at(text, number.end + size).is_empty()
+}
+
+// Returns where the last "across" or "down" begins, or 0 if there's none.
+fn last_direction_at(text: Str) -> Size {
+  for at in reverse 0..text.size {
+    if text[at].is_letter() and size_of_choice(text[at..], ["across", "down"]) is not none {
+      return at
+    }
+  }
+
+  0
 }
 
 fn member(number: Number, is_certain: Bool, gap: Str) -> Member {

@@ -50,6 +50,11 @@ test "what might be ordinary words is doubtful" {
   expect found(each("See 12", "12 Across and Down", "12-Down/-Across")) == "12~"
 }
 
+test "a number whose dash waits for a later direction isn't missed" {
+  expect found(each("17- but not 23-Across", "17- vs. 23-Across", "17-; 23-Across")) == "17~ 23A"
+  expect found(each("2- or 3-pointer", "Across a 2- or 3-", "3-pointer, down low")) == ""
+}
+
 test "other numbers aren't mentions" {
   expect found(each("10 Downing Street", "U2 down", "$5 Down", "2.5 across", "Is 12 a prime?"))
     == ""
