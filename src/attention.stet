@@ -1,7 +1,7 @@
 // What stands between a puzzle and being finished.
 import unicode
 import ./grid { Label }
-import ./mentions { Mention }
+import ./mentions { Mention, Piece }
 import ./puzzle { Place, Puzzle }
 
 pub type Fault = no_clue | flagged(Mention) | no_target(Label)
@@ -12,6 +12,14 @@ pub fn is_unwritten(clue: Str) -> Bool { unicode.trim(clue).is_empty() }
 
 // A puzzle is finished if this is empty.
 pub fn concerns(puzzle: Puzzle) -> List<Concern> {
+  claim if result.is_empty() {
+    every at, _ in puzzle.grid.entries { not is_unwritten(puzzle.clues[at]) }
+  }
+
+  claim if result.is_empty() {
+    every clue in puzzle.clues { are_sound(mentions.parse(clue), puzzle.grid.positions()) }
+  }
+
   positions = puzzle.grid.positions()
   var found = List<Concern>()
   for (place, text) in [(Place.title, puzzle.about.title), (Place.notes, puzzle.about.notes)] {
@@ -34,7 +42,25 @@ pub fn concerns(puzzle: Puzzle) -> List<Concern> {
   found
 }
 
+// No number is flagged, and each certain one names an answer.
+spec fn is_sound(mention: Mention, positions: Map<Label, Size>) -> Bool {
+  every member in mention.members {
+    member.standing is not :flagged
+      and if member.standing is :certain and mention.direction is some(direction) {
+        positions.has(Label { number: member.number, direction })
+      }
+  }
+}
+
+spec fn are_sound(pieces: [Piece], positions: Map<Label, Size>) -> Bool {
+  every piece in pieces {
+    if piece is :mention(mention) { is_sound(mention, positions) }
+  }
+}
+
 fn mention_faults(text: Str, positions: Map<Label, Size>) -> List<Fault> {
+  claim result.is_empty() == are_sound(mentions.parse(text), positions)
+
   var faults = List<Fault>()
   for piece in mentions.parse(text) {
     if piece is :mention(mention) { faults.append(faults_of(mention, positions)) }
@@ -44,6 +70,8 @@ fn mention_faults(text: Str, positions: Map<Label, Size>) -> List<Fault> {
 }
 
 fn faults_of(mention: Mention, positions: Map<Label, Size>) -> List<Fault> {
+  claim result.is_empty() == is_sound(mention, positions)
+
   var faults = List<Fault>()
   if mention.members.any(member => member.standing is :flagged) { faults.push(:flagged(mention)) }
 

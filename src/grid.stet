@@ -74,6 +74,9 @@ pub fn Grid.row(self, row: Int) -> [Square] { @squares[row * @width..(row + 1) *
 
 // Returns the position of each label's answer in `entries`.
 pub fn Grid.positions(self) -> Map<Label, Size> {
+  claim every label, at in result { at < @entries.size and @entries[at].label == label }
+  claim every entry in @entries { result.has(entry.label) }
+
   var positions = Map<Label, Size>()
   for at, entry in @entries { positions[entry.label] = at }
   positions

@@ -58,6 +58,8 @@ data Outcome { output: Text, exit_code: u8 = 0 }
 
 // Every command that saves a puzzle ends with this, so none can call an unfinished one done.
 fn verdict(puzzle: Puzzle, preface: Str = "") -> Outcome {
+  claim (result.exit_code == 0) == attention.concerns(puzzle).is_empty()
+
   concerns = attention.concerns(puzzle)
   Outcome {
     output: preface + report.of_concerns(concerns),
