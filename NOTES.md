@@ -19,3 +19,18 @@
 5. I never lose a clue without being told, and a revision never touches my original.
 6. What's written is a sound `.puz` that reads back the same, with its circles and its squares of
    several letters. A damaged file is refused.
+
+## Other rules
+- An answer is a run of two or more white squares. Symmetry and unchecked squares aren't judged.
+- Answers are compared as they're spelled out, so adding a circle or packing letters into a rebus
+  doesn't change one, and nor does turning from Across to Down.
+- A square holds printable ASCII other than a space and `:;()[]`, and can't start with `.`. Small
+  letters become capitals. The letter that's saved for apps without rebuses is the first one.
+- `--set` replaces a whole square, so a circle has to be given again. It applies after `--grid`.
+- A clue that's set aside is printed and stays in the original. The revised file doesn't hold it.
+- A revision starts unsolved: it leaves out a solver's letters, marks and timer, and any section that
+  the program doesn't know. `clue` keeps them.
+- Locked and diagramless files are refused, and so is one with more or fewer clues than answers.
+- A file is written as version 1.3 in Windows-1252, or as 2.0 in UTF-8 if its text needs that.
+- `build` drops the spaces around each clue. `print` shows control characters as `\u{1b}` and the
+  like, which `build` reads back.
