@@ -89,10 +89,8 @@ fn Grid.numbered_entries(self) -> List<Entry> {
   var entries = List<Entry>(), number = 1
   for row in 0..@height {
     invariant are_distinct(entries)
-    invariant every entry in entries { entry.label.number < number and entry.row < row }
 
     for column in 0..@width {
-      invariant are_distinct(entries)
       invariant every entry in entries {
         entry.label.number < number and (entry.row, entry.column) < (row, column)
       }

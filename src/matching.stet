@@ -61,7 +61,6 @@ fn sole_positions<K: Key + Copy>(keys: [K]) -> Map<K, Size> {
   var sole = Map<K, Size>(), seen = Set<K>()
   for at, key in keys {
     invariant every k in seen { keys[..at].has(k) }
-    invariant every k, i in sole { i < at and keys[i] == k }
     invariant every i in 0..at {
       seen.has(keys[i])
         and sole.has(keys[i]) == every other in 0..at {
