@@ -7,6 +7,8 @@ import ./drawing
 import ./escapes
 import ./files { Refusal }
 import ./grid_text
+import ./puz
+import ./puz_file
 import ./puzzle { Puzzle }
 import ./puzzle_text
 import ./report
@@ -68,6 +70,14 @@ fn verdict(puzzle: Puzzle, preface: Str = "") -> Outcome {
 }
 
 fn run(options: Options) -> Outcome {
+  // No command overlooks a wrong checksum unasked, or carries on with a file that it couldn't read.
+  claim before puz_file.decode(_, ignores_checksums) {
+    ignores_checksums == options.ignore_checksums
+  }
+
+  claim if succeeds { puz_file.decode never failed and puz.to_puzzle never failed }
+  claim before puz_file.encode(_) { puz_file.decode never failed and puz.to_puzzle never failed }
+
   match options.command {
     :build(text, build) => {
       puzzle = files.load_typed_puzzle(text)

@@ -120,6 +120,45 @@ test "a wrong checksum is refused unless it's ignored" with scenarios {
   })
 }
 
+table Reader | arguments: Str {
+  print      | "print a.puz"
+  check      | "check a.puz"
+  revise     | "revise a.puz --set r2c2=# -o b.puz"
+  replace    | "revise a.puz --set r2c2=# -o blank.txt --replace"
+  clue       | "clue a.puz 1D Hack"
+}
+
+// Changes the first byte of `part` in a.puz, and returns the file's new bytes.
+fn damage(part: Str, byte: u8) -> List<u8> {
+  var bytes = read_file_bytes("a.puz") else panic("it was just built")
+  bytes[bytes.find_bytes(part) else panic("the file has no such part")] = byte
+  write_file("a.puz", bytes)
+  bytes
+}
+
+fn expect_refused(reader: Reader, damaged: [u8], reason: Str) {
+  expect run_command(reader.arguments) == refusal("a.puz: {reason}")
+  expect read_file_bytes("a.puz") == damaged
+  expect read_file_bytes("b.puz") is none and read_file("blank.txt") == "Grid:\nAB"
+}
+
+test "every command refuses a damaged grid, clue or rebus, and saves nothing" with scenarios {
+  with_puzzle(
+    () => expect_refused(
+      each(Reader.all),
+      damage(each("CAT", "Gut", "WEL;"), 'H'),
+      "a checksum is wrong, so the file may be damaged (--ignore-checksums reads it anyway)",
+    )
+  )
+}
+
+test "every command reads a damaged clue when it's asked to" with scenarios {
+  with_puzzle(() => {
+    _ = damage("Gut", 'H')
+    expect run_command("{each(Reader.all).arguments} --ignore-checksums").exit_code == 0
+  })
+}
+
 test "revise writes the new puzzle, and accounts for every clue" with scenarios {
   with_puzzle(() => {
     expect run_command("revise a.puz --set r1c1=# -o b.puz") == CommandResult {
