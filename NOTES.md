@@ -18,7 +18,14 @@
 4. A file that's called finished has exactly one clue for every answer.
 5. I never lose a clue without being told, and a revision never touches my original.
 6. What's written is a sound `.puz` that reads back the same, with its circles and its squares of
-   several letters. A damaged file is refused.
+   several letters. A damaged file is refused, by every command, wherever the format can show the
+   damage. It can't show these:
+   - A file that's cut just before its rebuses or its circles, which then reads as one without them.
+   - A wrong version, which no checksum covers. It can garble text outside ASCII.
+   - Wrong notes in a file from before version 1.3, whose checksums leave them out.
+   - Changes to several bytes that leave the 16-bit checksums as they were. Moving the boundary
+     between two clues is one.
+   - A name of the circles' section that has more than one wrong byte.
 
 ## Other rules
 - An answer is a run of two or more white squares. Symmetry and unchecked squares aren't judged.
@@ -31,6 +38,9 @@
 - A revision starts unsolved: it leaves out a solver's letters, marks and timer, and any section that
   the program doesn't know. `clue` keeps them.
 - Locked and diagramless files are refused, and so is one with more or fewer clues than answers.
+- A file is damaged if it lists rebuses and has no GRBS section to place them. So is one that has no
+  GEXT, but has a section of the grid's size whose name is one byte from that. `--ignore-checksums`
+  doesn't read either.
 - A file is written as version 1.3 in Windows-1252, or as 2.0 in UTF-8 if its text needs that.
 - `build` drops the spaces around each clue. `print` shows control characters as `\u{1b}` and the
   like, which `build` reads back.

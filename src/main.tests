@@ -152,6 +152,16 @@ test "every command refuses a damaged grid, clue or rebus, and saves nothing" wi
   )
 }
 
+test "every command refuses a file whose rebuses or circles have lost their name" with scenarios {
+  (name, reason) = each(
+    ("GRBS", "it lists rebuses, but the section that says where they go is missing or damaged"),
+    ("RTBL", "its table of rebus squares is damaged"),
+    ("GEXT", "the name of the section that holds its circles is damaged"),
+  )
+
+  with_puzzle(() => expect_refused(each(Reader.all), damage(name, 'H'), reason))
+}
+
 test "every command reads a damaged clue when it's asked to" with scenarios {
   with_puzzle(() => {
     _ = damage("Gut", 'H')

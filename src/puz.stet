@@ -16,6 +16,8 @@ pub type Problem =
   | bad_square(row: Int, column: Int)
   | wrong_section_size
   | bad_rebus_table
+  | unplaced_rebuses
+  | misnamed_circles
   | too_many_rebuses
 
 pub Problem is Shown {
@@ -26,6 +28,9 @@ pub Problem is Shown {
         "the square r{row + 1}c{column + 1} holds a character that isn't supported"
       :wrong_section_size => "its circles or its rebus squares don't fit the grid"
       :bad_rebus_table => "its table of rebus squares is damaged"
+      :unplaced_rebuses =>
+        "it lists rebuses, but the section that says where they go is missing or damaged"
+      :misnamed_circles => "the name of the section that holds its circles is damaged"
       :too_many_rebuses => "a .puz file holds at most 255 different rebuses"
     }
   }
@@ -55,6 +60,13 @@ fn read_squares(file: File) -> List<Square> {
   keys = byte_for_each_square(file, rebus_keys_name)
   rebuses = read_rebus_table(file)
 
+  // No checksum covers a section's name, and a damaged one would pass for an unknown section.
+  if not rebuses.is_empty() and not has_section(file, rebus_keys_name) {
+    fail Problem.unplaced_rebuses
+  }
+
+  if has_misnamed_circles(file) { fail Problem.misnamed_circles }
+
   var squares = List<Square>()
   for at, byte in file.solution {
     if byte == '.' {
@@ -73,6 +85,18 @@ fn read_squares(file: File) -> List<Square> {
   }
 
   squares
+}
+
+fn has_section(file: File, name: [u8; 4]) -> Bool {
+  file.sections.any(section => section.name == name)
+}
+
+// The flags are missing, and a section of their size has three of the four bytes of their name.
+fn has_misnamed_circles(file: File) -> Bool {
+  not has_section(file, flags_name) and file.sections.any(section => {
+    section.body.size == file.solution.size
+      and [0, 1, 2, 3].count(at => section.name[at] == flags_name[at]) == 3
+  })
 }
 
 // A section that's left out stands for all zeros.

@@ -46,3 +46,72 @@ test "a file holds 255 different rebuses, and no more" {
   expect to_puzzle(from_puzzle(most)) == most
   expect from_puzzle(clued(grid_of("{row} [MORE]{"#".repeat(254)}"))) fails Problem.too_many_rebuses
 }
+
+// This has every part that a puzzle can have. Its title decides the file's version.
+fn full_puzzle(title: Str) -> Puzzle {
+  about = About { title, author: "Ann", copyright: "2027", notes: "" }
+  Puzzle(about, grid_of("(C)AT A#O BO[WEL]"), ["Pet", "Taxi", "Dryer", "Gut"])
+}
+
+fn read_back(bytes: [u8]) -> Puzzle? {
+  to_puzzle(puz_file.decode(bytes)) catch _ { return none }
+}
+
+// Tries every value in every byte, and returns where one was read as a different puzzle.
+fn unnoticed_damage(puzzle: Puzzle) -> List<Int> {
+  bytes = puz_file.encode(from_puzzle(puzzle))
+  expect read_back(bytes) == puzzle
+
+  var places = List<Int>()
+  for at in 0..bytes.size {
+    var damaged = copy bytes
+    for byte in 0..256 {
+      damaged[at] = u8(byte)
+      if read_back(damaged) is some(found) and found != puzzle { places.push_unique(at) }
+    }
+  }
+
+  places
+}
+
+test "a file with one wrong byte is refused, or is still the same puzzle" {
+  set_time_limit(120s)
+  expect unnoticed_damage(full_puzzle("Café")).is_empty()
+}
+
+test "in a UTF-8 file, only a wrong version goes unnoticed, since no checksum covers it" {
+  set_time_limit(120s)
+  expect unnoticed_damage(full_puzzle("♥")) == [0x18]
+}
+
+test "a cut goes unnoticed only just before the rebuses or the circles" {
+  bytes = puz_file.encode(from_puzzle(full_puzzle("Café")))
+  for size in 0..bytes.size {
+    expect (read_back(bytes[..size]) is not none)
+      == (bytes[size..].starts_with("GRBS") or bytes[size..].starts_with("GEXT"))
+  }
+}
+
+test "a table of rebuses is refused if nothing says where they go" {
+  var file = sample()
+  file.sections.remove(0)
+  expect to_puzzle(file) fails Problem.unplaced_rebuses
+
+  // An empty table has nothing to lose.
+  file.sections[0].body = []
+  expect to_puzzle(file) == clued(grid_of("H(S) (O)# H#"))
+}
+
+test "an unknown section isn't taken for damaged circles without cause" {
+  name: [u8; 4] = ['T', 'E', 'X', 'T']
+  plain = from_puzzle(clued(grid_of("AB")))
+  expect to_puzzle(File { ..plain, sections: [Section { name, body: [1, 2, 3] }] }) succeeds
+  expect to_puzzle(File {
+    ..plain,
+    sections: [Section { name: ['T', 'E', 'S', 'T'], body: [1, 2] }],
+  }) succeeds
+
+  var circled = sample()
+  circled.sections.insert(0, Section { name, body: [1, 2, 3, 4, 5, 6] })
+  expect to_puzzle(circled) == to_puzzle(sample())
+}
