@@ -9,6 +9,9 @@
 - **What's a finished file?** One in which every answer has a clue and no cross-reference is flagged
   or points at nothing. An unfinished puzzle is still written, with empty clues, so that work on it
   can go on. The exit code says which it is.
+- **How many letters may rebuses hold?** SPEC.md sets no limit, but a small file can repeat one long
+  rebus until it fills the memory. So a grid holds at most 1,000,000 letters in all, which is 15 in
+  every square of the largest. One with more is refused, whether it's read, typed or made by `--set`.
 
 ## Rules that must always hold
 1. My clue never ends up on a different answer, and is never placed by a guess.
@@ -34,6 +37,7 @@
 - A square holds printable ASCII other than a space and `:;()[]`, and can't start with `.`. Small
   letters become capitals. The letter that's saved for apps without rebuses is the first one.
 - `--set` replaces a whole square, so a circle has to be given again. It applies after `--grid`.
+- `--boxes` draws a column at most 80 characters wide. A longer rebus pushes out its own line.
 - A clue that's set aside is printed and stays in the original. The revised file doesn't hold it.
 - A revision starts unsolved: it leaves out a solver's letters, marks and timer, and any section that
   the program doesn't know. `clue` keeps them.

@@ -1,6 +1,9 @@
 // A grid drawn in boxes, with its numbers.
 import ./grid { Grid, Square }
 
+// A longer rebus pushes out just its own line, or every line of the drawing would pay for it.
+const max_box_width = 80
+
 pub fn draw(grid: Grid) -> Text {
   var numbers = List.filled(grid.squares.size, Text())
   for entry in grid.entries {
@@ -13,7 +16,7 @@ pub fn draw(grid: Grid) -> Text {
   var widths = List.filled(grid.width, 3)
   for at, face in faces {
     edit width = widths[at % grid.width]
-    width = max(width, max(face.size, numbers[at].size))
+    width = max(width, max(min(face.size, max_box_width), numbers[at].size))
   }
 
   rule = "+" + widths.map(width => "-".repeat(width) + "+").join("") + "\n"

@@ -19,6 +19,22 @@ pub fn letters_of(typed: [u8]) -> Letters? { Letters.of((try typed.utf8()).upper
 
 pub type Square = black | white(letters: Letters, is_circled: Bool)
 
+// A file names a rebus once and may put it in every square, so a small one could spell out
+// gigabytes. This leaves room for 15 letters in each square of the largest grid.
+pub const max_letters = 1_000_000
+
+pub data TooManyLetters {}
+
+pub TooManyLetters is Shown {
+  fn text(self) -> Text {
+    "a grid holds at most {max_letters.with_commas()} letters in all"
+  }
+}
+
+pub spec fn letter_count(squares: [Square]) -> Int {
+  squares.sum(square => if square is :white(letters, _) { letters.size } else { 0 })
+}
+
 pub table Direction | title: Str {
   across            | "Across"
   down              | "Down"
@@ -48,6 +64,7 @@ pub type Grid {
   pub readonly entries: List<Entry>,   // These go by number, Across first, as a file's clues do.
 }
   claim are_distinct(@entries)
+  claim letter_count(@squares) <= max_letters
 
 pub spec fn start_alike(a: Entry, b: Entry) -> Bool {
   a.row == b.row and a.column == b.column and a.label.direction == b.label.direction
@@ -64,6 +81,10 @@ spec fn are_distinct(entries: [Entry]) -> Bool {
 
 pub fn Grid.new(width: Side, height: Side, take squares: List<Square>) -> Grid {
   require squares.size == width * height
+  claim fails == (letter_count(old squares) > max_letters)
+
+  spelled = squares.sum(square => if square is :white(letters, _) { letters.size } else { 0 })
+  if spelled > max_letters { fail TooManyLetters {} }
 
   var grid = Grid { width, height, squares, entries: [] }
   grid.entries = grid.numbered_entries()

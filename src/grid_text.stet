@@ -43,7 +43,7 @@ pub fn parse(lines: [Line]) -> Grid {
     squares.append(row)
   }
 
-  Grid(width, height, squares)
+  Grid(width, height, squares) catch e { fail Mistake { line: none, message: "{e}" } }
 }
 
 fn parse_row(line: Line) -> List<Square> {
@@ -116,7 +116,9 @@ pub fn with_changes(grid: Grid, changes: [Text]) -> Grid {
     squares[(row - 1) * grid.width + column - 1] = square
   }
 
-  Grid(grid.width, grid.height, squares)
+  Grid(grid.width, grid.height, squares) catch e {
+    fail Mistake { line: none, message: "adds too much, since {e}" }
+  }
 }
 
 fn parse_change(change: Str) -> (Int, Int, Square)? {

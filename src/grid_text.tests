@@ -39,3 +39,13 @@ test "a wrong change is refused" {
   expect changed([each("r1c1", "r1c1=", "r1c1=AB", "r1=A", "1,1=A")])
     .contains("should look like r3c4=")
 }
+
+test "a grid may have a million letters, and no more" {
+  most = "[{"A".repeat(999_999)}]B#"
+  expect tidied(most) == most + "\n"
+  expect tidied(most + "C") == "a grid holds at most 1,000,000 letters in all"
+  expect with_changes(parse(lines_of(most)), ["r1c3=C"]) fails Mistake {
+    line: none,
+    message: "adds too much, since a grid holds at most 1,000,000 letters in all",
+  }
+}

@@ -2,7 +2,7 @@
 //
 // The section GEXT has a byte of flags for each square, one of which is its circle. GRBS has a byte
 // for each square too, which is 0 or else one more than a key in RTBL, a table such as " 0:HEART;".
-import ./grid { Grid, Square, letters_of }
+import ./grid { Grid, Square, TooManyLetters, letter_count, letters_of, max_letters }
 import ./puz_file { File, Section }
 import ./puzzle { About, Puzzle }
 
@@ -56,6 +56,9 @@ pub fn to_puzzle(file: File) -> Puzzle {
 }
 
 fn read_squares(file: File) -> List<Square> {
+  // `Grid.new` would refuse more, but only after they had all been spelled out.
+  claim if succeeds { letter_count(result) <= max_letters }
+
   flags = byte_for_each_square(file, flags_name)
   keys = byte_for_each_square(file, rebus_keys_name)
   rebuses = read_rebus_table(file)
@@ -67,8 +70,10 @@ fn read_squares(file: File) -> List<Square> {
 
   if has_misnamed_circles(file) { fail Problem.misnamed_circles }
 
-  var squares = List<Square>()
+  var squares = List<Square>(), spelled = 0
   for at, byte in file.solution {
+    invariant spelled == letter_count(squares) and spelled <= max_letters
+
     if byte == '.' {
       squares.push(:black)
       continue
@@ -81,6 +86,8 @@ fn read_squares(file: File) -> List<Square> {
     }
 
     letters = letters_of(typed) else fail Problem.bad_square(at / file.width, at % file.width)
+    spelled += letters.size
+    if spelled > max_letters { fail TooManyLetters {} }
     squares.push(:white(letters, is_circled: (flags[at] & circle_flag) != 0))
   }
 

@@ -115,3 +115,19 @@ test "an unknown section isn't taken for damaged circles without cause" {
   circled.sections.insert(0, Section { name, body: [1, 2, 3, 4, 5, 6] })
   expect to_puzzle(circled) == to_puzzle(sample())
 }
+
+test "a file's rebuses may spell out a million letters, and no more" {
+  most = clued(grid_of("[{"A".repeat(50_000)}]".repeat(20) + "#"))
+  var file = from_puzzle(most)
+  expect to_puzzle(file) == most
+  file.solution[20] = 'B'
+  expect to_puzzle(file) fails TooManyLetters {}
+}
+
+test "rebuses that don't fit in their section aren't written" {
+  fits = clued(grid_of("[{"A".repeat(65_531)}]B"))
+  expect read_back(puz_file.encode(from_puzzle(fits))) == fits
+  expect puz_file.encode(
+    from_puzzle(clued(grid_of("[{"A".repeat(65_532)}]B")))
+  ) fails puz_file.WriteError.section_too_long
+}

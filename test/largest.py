@@ -92,3 +92,26 @@ assert new_clues == expected and len(expected) == len(clues) - 2
 assert "[1?] Down is flagged" in run(1, "check", "b.puz")
 run(0, "clue", "b.puz", entries(new_rows)[0][0], "Mended")
 assert read_puz("b.puz") == (new_rows, ["Mended"] + expected[1:])
+
+
+def write_rebus_puz(path, keys, rebus):
+    """Writes the largest grid with no black squares, and the rebus wherever `keys` has a 1."""
+    with open("white.txt", "w") as file:
+        print("Grid:", *["A" * SIDE] * SIDE, sep="\n", file=file)
+    run(1, "build", "white.txt", "-o", path)
+    with open(path, "ab") as file:
+        for name, body in ((b"GRBS", keys), (b"RTBL", b" 0:" + rebus + b";")):
+            file.write(name + struct.pack("<HH", len(body), checksum(body)) + body + b"\0")
+
+
+# These files are all about 200 KB. What they spell out has to stay small too, or be refused.
+everywhere = b"\1" * SIDE**2
+write_rebus_puz("full.puz", everywhere, b"A" * 15)
+assert run(1, "check", "full.puz").count("A" * 15 * SIDE) == 2 * SIDE
+
+write_rebus_puz("huge.puz", everywhere, b"A" * 2000)
+assert run(2, "check", "huge.puz") == ""
+
+write_rebus_puz("diagonal.puz", bytes(at % (SIDE + 1) == 0 for at in range(SIDE**2)), b"A" * 2000)
+drawing = run(0, "print", "diagonal.puz", "--boxes", "--grid")
+assert drawing.count("A" * 2000) == SIDE and len(drawing) < 20_000_000
