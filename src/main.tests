@@ -201,6 +201,42 @@ test "revise writes the new puzzle, and accounts for every clue" with scenarios 
   })
 }
 
+const about_lines =
+  "Title: For 3-Across\nAuthor: Ann, 3 Across\nCopyright: © 2 Down\nNotes: See 2 Down\n"
+
+test "revise keeps the credits, circles and rebuses, and updates the title and notes"
+    with scenarios {
+  with_puzzle(() => {
+    write_file("c.txt", typed.replace("Title: Café\n", about_lines))
+    write_file("grid", "(C)AB\nA#O\nTO[WEL]")
+    _ = run_command("build c.txt -o c.puz")
+    expect run_command("revise c.puz --grid grid -o b.puz").stdout
+      .contains("Mentions changed:\n  Title: For 2-Down\n  Notes: See 3 Across\n")
+    expect run_command("print b.puz").stdout.starts_with(
+      "Title: For 2-Down\nAuthor: Ann, 3 Across\nCopyright: © 2 Down\nNotes: See 3 Across\n"
+        + "\nGrid:\n(C)AB\nA#O\nTO[WEL]\n"
+    )
+  })
+}
+
+test "clue changes one text and nothing else, and shows what it replaced" with scenarios {
+  (place, name, was) = each(
+    ("title", "Title", "For 3-Across"),
+    ("notes", "Notes", "See 2 Down"),
+    ("1A", "1 Across CAT", "Pet"),
+    ("1D", "1 Down CAB", "Taxi"),
+  )
+
+  with_puzzle(() => {
+    text = typed.replace("Title: Café\n", about_lines)
+    write_file("c.txt", text)
+    _ = run_command("build c.txt -o c.puz")
+    expect run_command("clue c.puz {place} New")
+      == CommandResult { stdout: "Replaced:\n  {name}: {was}\n\n" + finished }
+    expect run_command("print c.puz").stdout == text.replace(": {was}\n", ": New\n")
+  })
+}
+
 test "a flipped grid is still finished" with scenarios {
   with_puzzle(() => {
     write_file("grid", "(C)AB\nA#O\nTO[WEL]")

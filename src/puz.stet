@@ -36,9 +36,17 @@ pub Problem is Shown {
   }
 }
 
+pub spec fn has_texts_of(file: File, puzzle: Puzzle) -> Bool {
+  file.clues == puzzle.clues
+    and file.title == puzzle.about.title
+    and file.author == puzzle.about.author
+    and file.copyright == puzzle.about.copyright
+    and file.notes == puzzle.about.notes
+}
+
 pub fn to_puzzle(file: File) -> Puzzle {
   // A file's clues are never padded, dropped or reordered to make them fit.
-  claim if succeeds { result.clues == file.clues }
+  claim if succeeds { has_texts_of(file, result) }
 
   grid = Grid(file.width, file.height, read_squares(file))
   if file.clues.size != grid.entries.size {
@@ -131,7 +139,7 @@ fn read_rebus_table(file: File) -> Map<Int, List<u8>> {
 
 // Returns a file that nobody has begun to solve.
 pub fn from_puzzle(puzzle: Puzzle) -> File {
-  claim if succeeds { result.clues == puzzle.clues }
+  claim if succeeds { has_texts_of(result, puzzle) }
 
   squares = puzzle.grid.squares
   File {

@@ -43,6 +43,21 @@ pub fn Puzzle.rewrite(edit self, place: Place, take text: Text) -> Text {
     @clues[at] == if place == :clue(entry) { old text } else { (old @clues)[at] }
   }
 
+  claim @about == match place {
+    :title => About { ..old @about, title: old text }
+    :notes => About { ..old @about, notes: old text }
+    :clue(_) => old @about
+  }
+
+  // What's overwritten is handed back, so that it can be shown.
+  claim match place {
+    :title => result == (old @about).title
+    :notes => result == (old @about).notes
+    :clue(entry) => every at, each in @grid.entries {
+      if each == entry { result == (old @clues)[at] }
+    }
+  }
+
   match place {
     :title => replace(edit @about.title, text)
     :notes => replace(edit @about.notes, text)

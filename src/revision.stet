@@ -15,6 +15,13 @@ pub fn revise(before: Puzzle, grid: Grid) -> Revision {
   claim describes_matches(result.successors, before.grid, grid)
   claim describes_moves(result.moves, result.successors, before.grid, grid)
 
+  // The title and the notes have their mentions updated, and the credits are left as they are.
+  claim result.puzzle.about == About {
+    ..before.about,
+    title: update_text(before.about.title, result.moves),
+    notes: update_text(before.about.notes, result.moves),
+  }
+
   // A matched answer keeps its clue, with its mentions updated, and any other answer has none.
   claim every from, successor in result.successors {
     if successor is some(to) {
