@@ -1,17 +1,30 @@
 // Brings the mentions in a clue up to date after a revision.
 import ./grid { Direction, Label }
-import ./mentions { Member, Mention }
+import ./mentions { Member, Mention, Piece }
 
 // What each label of the old grid has become. It's none if that answer has no match.
 pub type Moves = Map<Label, Label?>
 
 pub fn update_text(text: Str, moves: Moves) -> Text {
-  var pieces = mentions.parse(text)
-  for edit piece in pieces {
-    if edit piece is :mention(mention) { mention = update(mention, moves) }
+  claim result == mentions.format(update_pieces(mentions.parse(text), moves))
+
+  mentions.format(update_pieces(mentions.parse(text), moves))
+}
+
+fn update_pieces(pieces: [Piece], moves: Moves) -> List<Piece> {
+  // Every mention goes through `update`, and the words between them stay as they are.
+  claim result.size == pieces.size
+  claim every at, piece in pieces {
+    match piece {
+      :words(_) => result[at] == piece
+      :mention(mention) => result[at] == :mention(update(mention, moves))
+    }
   }
 
-  mentions.format(pieces)
+  pieces.map(piece => match piece {
+    :words(words) => Piece.words(words)
+    :mention(mention) => :mention(update(mention, moves))
+  })
 }
 
 fn update(mention: Mention, moves: Moves) -> Mention {
@@ -49,6 +62,32 @@ fn update(mention: Mention, moves: Moves) -> Mention {
           and result.direction == now.direction)
     }
   }
+
+  // A doubtful number is flagged only if an answer that it may name has moved or gone.
+  claim every at, was in mention.members {
+    if was.standing is :doubtful and result.members[at] != was {
+      result.members[at].standing is :flagged and Direction.all.any(direction => {
+        label = Label { number: was.number, direction }
+        may_name(mention, direction) and moves.get(label) is some(now) and now != label
+      })
+    }
+  }
+
+  // A certain number never ends up merely doubtful, where the check would pass over it.
+  claim every at, was in mention.members {
+    if was.standing is :certain { result.members[at].standing is not :doubtful }
+  }
+
+  // The reader sees the word, so that turns exactly when the direction does. The gaps stay.
+  claim if result.direction == mention.direction {
+    result.word == mention.word
+  } else {
+    mention.direction is some(direction)
+      and result.direction == direction.opposite()
+      and mentions.opposite_word(mention.word) == result.word
+  }
+
+  claim every at, was in mention.members { result.members[at].gap == was.gap }
 
   direction = mention.direction else return Mention {
     ..mention,

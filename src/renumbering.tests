@@ -21,6 +21,11 @@ test "a mention follows its target, and keeps its spelling" {
   expect updated("See 1-, 2- and 3-Across.") == "See 1-, 3- and 2-Across."
 }
 
+test "every mention of a long clue is updated" {
+  expect updated("2 Across; 4 Across; 3D; ".repeat(500))
+    == "3 Across; [4?] Across; [3?]D; ".repeat(500)
+}
+
 test "a mention turns with its target" {
   expect updated("5 Across, 6-ACROSS, 3-downs") == "50 Down, 60-DOWN, 10-acrosses"
   expect updated("5- and 6-Across") == "50- and 60-Down"
