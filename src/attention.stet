@@ -10,7 +10,17 @@ pub data Concern { place: Place, text: Text, faults: List<Fault> }
 
 pub fn is_unwritten(clue: Str) -> Bool { unicode.trim(clue).is_empty() }
 
-// A puzzle is finished if this is empty.
+// Every answer has a clue, and nothing is wrong with a mention in a clue, the title or the notes.
+pub spec fn is_finished(puzzle: Puzzle, positions: Map<Label, Size>) -> Bool {
+  are_sound(mentions.parse(puzzle.about.title), positions)
+    and are_sound(mentions.parse(puzzle.about.notes), positions)
+    and every clue in puzzle.clues { is_ready(clue, positions) }
+}
+
+spec fn is_ready(clue: Str, positions: Map<Label, Size>) -> Bool {
+  not is_unwritten(clue) and are_sound(mentions.parse(clue), positions)
+}
+
 pub fn concerns(puzzle: Puzzle) -> List<Concern> {
   claim if result.is_empty() {
     every at, _ in puzzle.grid.entries { not is_unwritten(puzzle.clues[at]) }
@@ -18,6 +28,18 @@ pub fn concerns(puzzle: Puzzle) -> List<Concern> {
 
   claim if result.is_empty() {
     every clue in puzzle.clues { are_sound(mentions.parse(clue), puzzle.grid.positions()) }
+  }
+
+  claim result.is_empty() == is_finished(puzzle, puzzle.grid.positions())
+
+  // A text is listed exactly when it needs attention.
+  claim result.any(concern => concern.place is :title)
+    != are_sound(mentions.parse(puzzle.about.title), puzzle.grid.positions())
+  claim result.any(concern => concern.place is :notes)
+    != are_sound(mentions.parse(puzzle.about.notes), puzzle.grid.positions())
+  claim every at, entry in puzzle.grid.entries {
+    result.any(concern => concern.place == :clue(entry))
+      != is_ready(puzzle.clues[at], puzzle.grid.positions())
   }
 
   positions = puzzle.grid.positions()
@@ -28,6 +50,11 @@ pub fn concerns(puzzle: Puzzle) -> List<Concern> {
   }
 
   for at, text in puzzle.clues {
+    invariant every i, entry in puzzle.grid.entries {
+      found.any(concern => concern.place == :clue(entry))
+        == (i < at and not is_ready(puzzle.clues[i], positions))
+    }
+
     faults: List<Fault> = if is_unwritten(text) {
       [:no_clue]
     } else {

@@ -29,3 +29,19 @@ test "flags and mentions of nothing are listed, wherever they are" {
 
     """
 }
+
+test "a clue is blank only if it has nothing but spaces" (text: Text) {
+  expect is_unwritten(text) == text.char_list().all(char => char.is_space())
+  expect is_unwritten(" \t\n\u{a0}\u{2009}\u{3000}")
+  expect not is_unwritten(each("?", "-", " _ ", "0", "♥"))
+}
+
+test "a flag in the title or the notes alone keeps a puzzle unfinished" {
+  about = each(About { title: "Like [12?]" }, About { notes: "Like [12?]" })
+  expect checked("Article", about).contains("[12?] is flagged")
+}
+
+test "the credits have no mentions" {
+  expect checked("Article", About { author: "9 Across", copyright: "[9?] Down" })
+    .starts_with("Finished")
+}
