@@ -61,6 +61,7 @@ data Outcome { output: Text, exit_code: u8 = 0 }
 // Every command that saves a puzzle ends with this, so none can call an unfinished one done.
 fn verdict(puzzle: Puzzle, preface: Str = "") -> Outcome {
   claim (result.exit_code == 0) == attention.concerns(puzzle).is_empty()
+  claim result.output.starts_with(preface)
 
   concerns = attention.concerns(puzzle)
   Outcome {
@@ -107,6 +108,24 @@ fn printed(puzzle: Puzzle, options: Print) -> Text {
 }
 
 fn revise(file: cli.File, options: Revise, ignores_checksums: Bool) -> Outcome {
+  // What's saved is the revision of the puzzle that was read.
+  claim before files.save_puzzle(saved, _, _, _) {
+    any revision.revise(original, _) returned revised {
+      saved == revised.puzzle and files.load_puzzle returned original
+    }
+  }
+
+  // No written clue is left out of it without being shown.
+  claim if succeeds {
+    every revision.revise(original, _) returned revised {
+      every from in 0..original.clues.size {
+        if report.is_set_aside(original, revised, from) {
+          result.output.contains(report.set_aside_line(original, revised, from))
+        }
+      }
+    }
+  }
+
   before = files.load_puzzle(file, ignores_checksums)
   var grid = before.grid, inputs: List<cli.File> = [file]
   if options.grid is some(grid_file) {
@@ -121,6 +140,11 @@ fn revise(file: cli.File, options: Revise, ignores_checksums: Bool) -> Outcome {
 }
 
 fn main() -> u8 {
+  // A command that did its work has its whole output printed, or else says that it wasn't.
+  claim every run(_) returned outcome {
+    result == output_lost or (result == outcome.exit_code and io.printed() == outcome.output)
+  }
+
   options = cli.read<Options>("xword") catch e { return cli.report(e) }
   outcome = run(options) catch e {
     return io.report(refused, "xword: {system.unquoted_line(e.message)}")

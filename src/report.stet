@@ -5,8 +5,29 @@ import ./puzzle { Place, Puzzle }
 import ./renumbering
 import ./revision { Revision }
 
+// The line that shows an old clue under its old label and answer. Its mentions are updated too, so
+// that it can be pasted back in.
+pub fn set_aside_line(before: Puzzle, revision: Revision, from: Int) -> Text {
+  clue = renumbering.update_text(before.clues[from], revision.moves)
+  line(:clue(before.grid.entries[from]), clue)
+}
+
+// The clue was written, and the revised puzzle has no place for it.
+pub spec fn is_set_aside(before: Puzzle, revision: Revision, from: Int) -> Bool {
+  0 <= from < before.clues.size
+    and from < revision.successors.size
+    and revision.successors[from] is none
+    and not is_unwritten(before.clues[from])
+}
+
 // Says what became of the old puzzle's clues.
 pub fn of_revision(before: Puzzle, revision: Revision) -> Text {
+  claim every from in 0..before.clues.size {
+    if is_set_aside(before, revision, from) {
+      result.contains(set_aside_line(before, revision, from))
+    }
+  }
+
   written = before.clues.count(clue => not is_unwritten(clue))
   kept = revision.puzzle.clues.count(clue => not is_unwritten(clue))
   "Kept {kept} of {written.with_noun("clue", "clues")}.\n\n"
@@ -28,11 +49,22 @@ fn changed_texts(before: Puzzle, revision: Revision) -> Text {
   text
 }
 
-// These have their mentions updated too, so that they can be pasted back in.
 fn clues_set_aside(before: Puzzle, revision: Revision) -> Text {
+  claim every from in 0..before.clues.size {
+    if is_set_aside(before, revision, from) {
+      result.contains(set_aside_line(before, revision, from))
+    }
+  }
+
   answers = Set.of(revision.puzzle.grid.entries.map(entry => entry.answer))
   var text = ""
   for from, clue in before.clues {
+    invariant every done in 0..from {
+      if is_set_aside(before, revision, done) {
+        text.contains(set_aside_line(before, revision, done))
+      }
+    }
+
     if revision.successors[from] is not none or is_unwritten(clue) { continue }
 
     entry = before.grid.entries[from]
@@ -42,7 +74,7 @@ fn clues_set_aside(before: Puzzle, revision: Revision) -> Text {
       "is no longer in the grid"
     }
 
-    text.add(line(:clue(entry), renumbering.update_text(clue, revision.moves)))
+    text.add(set_aside_line(before, revision, from))
     text.add("    this answer {reason}\n")
   }
 

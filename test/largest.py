@@ -89,6 +89,14 @@ for at, (_, start, answer) in enumerate(before):
         assert clues[at].split(";")[0] + ";" in report
 assert new_clues == expected and len(expected) == len(clues) - 2
 
+# A new grid that has none of the answers sets every clue aside, and prints each under its old name.
+with open("other.txt", "w") as file:
+    print("123", file=file)
+report = run(1, "revise", "a.puz", "--grid", "other.txt", "-o", "c.puz")
+assert re.findall(r"^  (.*): Clue #(\d+);", report, re.MULTILINE) == [
+    (f"{label} {answer}", str(at)) for at, (label, _, answer) in enumerate(before)
+]
+
 assert "[1?] Down is flagged" in run(1, "check", "b.puz")
 run(0, "clue", "b.puz", entries(new_rows)[0][0], "Mended")
 assert read_puz("b.puz") == (new_rows, ["Mended"] + expected[1:])

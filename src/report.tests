@@ -1,0 +1,52 @@
+import ./grid { Grid }
+import ./puzzle { About }
+import ./revision as revising
+import ./samples { Sketch, grid_of }
+
+// Works out the report from the two puzzles alone. Every third clue is blank, and the rest differ.
+fn compare_with_model(old_grid: Grid, new_grid: Grid) {
+  clues = List.filled_by(old_grid.entries.size, at => if at % 3 == 2 { " " } else { "Clue #{at}" })
+  before = Puzzle(About {}, old_grid, clues)
+  revised = revising.revise(before, new_grid)
+
+  var kept = 0, lost = List<Text>()
+  for at, entry in old_grid.entries {
+    if at % 3 == 2 { continue }
+    if revised.puzzle.clues.has(clues[at]) {
+      kept += 1
+    } else if new_grid.entries.any(other => other.answer == entry.answer) {
+      lost.push(
+        "  {entry.label} {entry.answer}: {clues[at]}\n    this answer is repeated, so its match is unclear\n"
+      )
+    } else {
+      lost.push(
+        "  {entry.label} {entry.answer}: {clues[at]}\n    this answer is no longer in the grid\n"
+      )
+    }
+  }
+
+  var expected = "Kept {kept} of {(kept + lost.size).with_noun("clue", "clues")}.\n\n"
+  if not lost.is_empty() {
+    expected.add("Set aside, from these places in the old grid:\n{lost.join("")}\n")
+  }
+
+  expect of_revision(before, revised) == expected
+}
+
+test "the report lists the written clues that the new puzzle lacks, and no others" (
+  before: Sketch,
+  after: Sketch,
+) {
+  compare_with_model(before.grid(), after.grid())
+}
+
+test "it does so for a grid that keeps nothing" {
+  compare_with_model(grid_of("ABCDE FGHIJ KLMNO PQRST UVWXY"), grid_of("ZZ"))
+}
+
+test "a clue that's set aside is shown whole, on one line" {
+  clue = "A\nB\u{1b}: " + "long ".repeat(1000) + "end"
+  before = Puzzle(About {}, grid_of("AT"), [clue])
+  expect of_revision(before, revising.revise(before, grid_of("ON")))
+    .contains(`  1 Across AT: A\nB\u{1b}: ` + "long ".repeat(1000) + "end\n")
+}
