@@ -32,6 +32,18 @@ fn read_text(file: cli.File) -> Text {
 
 // Saves a puzzle that was made from `inputs`, none of which it ever replaces.
 pub fn save_puzzle(puzzle: Puzzle, out: cli.File, inputs: [cli.File], may_replace: Bool) {
+  claim never uses files except [io.is_same_file, io.save_new, io.update]
+
+  // `save_new` can't overwrite anything. `update` can, so it has to be asked for, and its file must
+  // have been told apart from every input.
+  claim before io.update(path, _, _, _) {
+    may_replace and every input in inputs {
+      any io.is_same_file(first, second) returned is_same {
+        first == input.path() and second == path and not is_same
+      }
+    }
+  }
+
   bytes = puz_file.encode(puz.from_puzzle(puzzle)) catch e { fail refusal(out, "{e}") }
   {
     for input in inputs {

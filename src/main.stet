@@ -108,6 +108,12 @@ fn printed(puzzle: Puzzle, options: Print) -> Text {
 }
 
 fn revise(file: cli.File, options: Revise, ignores_checksums: Bool) -> Outcome {
+  // The original is only read, and is among the files that the save mustn't replace.
+  claim never uses files except [files.read, files.save_puzzle]
+  claim before files.save_puzzle(_, _, inputs, may_replace) {
+    inputs.has(file) and may_replace == options.replace
+  }
+
   // What's saved is the revision of the puzzle that was read.
   claim before files.save_puzzle(saved, _, _, _) {
     any revision.revise(original, _) returned revised {

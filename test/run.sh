@@ -28,3 +28,22 @@ expect_text err 'no such file or folder'
 
 expect_exit 0 "$PROGRAM" --help
 expect_text out usage
+
+# A revision never touches its original, by whatever name the output reaches it.
+cp a.puz original.puz
+ln -s a.puz symbolic.puz
+ln a.puz hard.puz
+ln -s . here
+for name in symbolic.puz hard.puz here/a.puz "$PWD/a.puz"; do
+  expect_exit 2 "$PROGRAM" revise a.puz --set r1c1=I -o "$name" --replace
+  expect_text err 'this is an input'
+  expect_exit 2 "$PROGRAM" revise "$name" --set r1c1=I -o a.puz --replace
+  expect_text err 'this is an input'
+done
+cmp a.puz original.puz
+
+# If the list of clues that were set aside can't be printed, the exit code says so.
+if [ -w /dev/full ]; then
+  expect_exit 3 sh -c '"$PROGRAM" revise a.puz --set r1c1=I -o b.puz > /dev/full'
+  expect_text err 'the output is incomplete'
+fi
