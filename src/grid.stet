@@ -79,12 +79,93 @@ spec fn are_distinct(entries: [Entry]) -> Bool {
   }
 }
 
+// Beyond the edge, every square counts as black.
+spec fn square_at(grid: Grid, row: Int, column: Int) -> Square {
+  if not (0 <= row < grid.height and 0 <= column < grid.width) { return :black }
+  grid.squares.get(row * grid.width + column) else :black
+}
+
+// The square that's some steps along from this one.
+spec fn square_along(
+  grid: Grid,
+  row: Int,
+  column: Int,
+  direction: Direction,
+  steps: Int,
+) -> Square {
+  match direction {
+    :across => square_at(grid, row, column + steps)
+    :down => square_at(grid, row + steps, column)
+  }
+}
+
+spec fn starts_answer(grid: Grid, row: Int, column: Int, direction: Direction) -> Bool {
+  square_along(grid, row, column, direction, -1) is :black
+    and square_along(grid, row, column, direction, 0) is not :black
+    and square_along(grid, row, column, direction, 1) is not :black
+}
+
+// The letters from some steps along, up to the next black square.
+spec fn spelled(grid: Grid, row: Int, column: Int, direction: Direction, steps: Int) -> [u8] {
+  decreases max_side - steps
+
+  if steps >= max_side { return [] }
+  :white(letters, _) = square_along(grid, row, column, direction, steps) else return []
+  letters.bytes + spelled(grid, row, column, direction, steps + 1)
+}
+
+spec fn is_answer(grid: Grid, entry: Entry) -> Bool {
+  starts_answer(grid, entry.row, entry.column, entry.label.direction)
+    and entry.answer.bytes == spelled(grid, entry.row, entry.column, entry.label.direction, 0)
+}
+
+spec fn lists_start(entries: [Entry], row: Int, column: Int, direction: Direction) -> Bool {
+  any entry in entries {
+    entry.row == row and entry.column == column and entry.label.direction == direction
+  }
+}
+
+// Two answers from one square share its number, Across first. A later square has the next number.
+spec fn comes_next(a: Entry, b: Entry) -> Bool {
+  if a.row == b.row and a.column == b.column {
+    b.label.number == a.label.number and a.label.direction is :across and b.label.direction is :down
+  } else {
+    b.label.number == a.label.number + 1 and (a.row, a.column) < (b.row, b.column)
+  }
+}
+
+spec fn are_numbered(entries: [Entry]) -> Bool {
+  (entries.size == 0 or entries[0].label.number == 1)
+    and every at in 1..entries.size { comes_next(entries[at - 1], entries[at]) }
+}
+
+// The entries are all of the grid's answers and nothing else, numbered in reading order.
+spec fn are_answers(grid: Grid, entries: [Entry]) -> Bool {
+  are_numbered(entries)
+    and (every entry in entries { is_answer(grid, entry) })
+    and every row in 0..grid.height {
+      every column in 0..grid.width {
+        every direction: Direction {
+          if starts_answer(grid, row, column, direction) {
+            lists_start(entries, row, column, direction)
+          }
+        }
+      }
+    }
+}
+
 pub fn Grid.new(width: Side, height: Side, take squares: List<Square>) -> Grid {
   require squares.size == width * height
   claim fails == (letter_count(old squares) > max_letters)
+  claim if succeeds {
+    result.width == width and result.height == height and result.squares == old squares
+  }
 
-  spelled = squares.sum(square => if square is :white(letters, _) { letters.size } else { 0 })
-  if spelled > max_letters { fail TooManyLetters {} }
+  claim if succeeds { are_answers(result, result.entries) }
+
+  letters_in_all =
+    squares.sum(square => if square is :white(letters, _) { letters.size } else { 0 })
+  if letters_in_all > max_letters { fail TooManyLetters {} }
 
   var grid = Grid { width, height, squares, entries: [] }
   grid.entries = grid.numbered_entries()
@@ -106,20 +187,51 @@ pub fn Grid.positions(self) -> Map<Label, Size> {
 // Each square that starts an answer takes the next number, in reading order.
 fn Grid.numbered_entries(self) -> List<Entry> {
   claim are_distinct(result)
+  claim are_answers(self, result)
 
   var entries = List<Entry>(), number = 1
   for row in 0..@height {
     invariant are_distinct(entries)
+    invariant are_numbered(entries)
+    invariant number
+      == if entries.is_empty() { 1 } else { entries[entries.size - 1].label.number + 1 }
+    invariant every entry in entries { is_answer(self, entry) }
+    invariant every r in 0..row {
+      every c in 0..@width {
+        every direction: Direction {
+          if starts_answer(self, r, c, direction) { lists_start(entries, r, c, direction) }
+        }
+      }
+    }
 
     for column in 0..@width {
       invariant every entry in entries {
         entry.label.number < number and (entry.row, entry.column) < (row, column)
       }
 
+      invariant every c in 0..column {
+        every direction: Direction {
+          if starts_answer(self, row, c, direction) { lists_start(entries, row, c, direction) }
+        }
+      }
+
+      invariant are_numbered(entries)
+      invariant number
+        == if entries.is_empty() { 1 } else { entries[entries.size - 1].label.number + 1 }
+
       starting = Direction.all.filter_map(direction => {
         answer = try @answer_from(row, column, direction)
         Entry { label: Label { number, direction }, row, column, answer }
       })
+
+      prove starting.size <= 2
+      prove every entry in starting {
+        entry.row == row and entry.column == column and entry.label.number == number
+      }
+
+      prove if starting.size == 2 {
+        starting[0].label.direction is :across and starting[1].label.direction is :down
+      }
 
       if not starting.is_empty() { number += 1 }
       entries.append(starting)
@@ -131,6 +243,9 @@ fn Grid.numbered_entries(self) -> List<Entry> {
 
 // Returns the answer that starts at this square. It takes two white squares to make one.
 fn Grid.answer_from(self, row: Int, column: Int, direction: Direction) -> Text? {
+  claim (result is not none) == starts_answer(self, row, column, direction)
+  claim if result is some(answer) { answer.bytes == spelled(self, row, column, direction, 0) }
+
   (down, right) = match direction {
     :across => (0, 1)
     :down => (1, 0)
@@ -140,6 +255,14 @@ fn Grid.answer_from(self, row: Int, column: Int, direction: Direction) -> Text? 
 
   var answer = "", length = 0
   while @letters_at(row + down * length, column + right * length) is some(letters) {
+    invariant 0 <= length <= max_side
+    invariant every step in 0..length {
+      square_along(self, row, column, direction, step) is not :black
+    }
+
+    invariant answer.bytes + spelled(self, row, column, direction, length)
+      == spelled(self, row, column, direction, 0)
+
     answer.add(letters)
     length += 1
   }
