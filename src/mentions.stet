@@ -157,7 +157,6 @@ fn read_mention(
   ending = read_ending(text, last.end, follows_see: lead == "see") else {
     has_flag = last.is_flagged or links.any(link => link.number.is_flagged)
 
-    // It isn't in "See 3rd base".
     // "See 12" is a mention, but "See 3rd base" isn't.
     is_pointer = lead == "see" and word_at(text, last.end).is_empty()
     is_waiting = has_later_direction and has_loose_dash(text, last)
@@ -279,8 +278,15 @@ fn end_of_second_direction(text: Str, word_end: Size, word: Str) -> Size? {
   if other == word or other == opposite_word(word) { at + other.size } else { none }
 }
 
+// This is well over the longest direction, so a word that's cut to it can't be taken for one.
+const max_word_bytes = 16
+
+// A long word is cut short, or each number inside one, as in "1é2é3é", would scan all the rest.
 fn word_at(text: Str, start: Size) -> Str {
-  unicode.split_prefix_where(text[start..], char => unicode.is_letter(char) or char.is_digit()).0
+  unicode.split_prefix_where(
+    text[start..].first_bytes(max_word_bytes),
+    char => unicode.is_letter(char) or char.is_digit(),
+  ).0
 }
 
 // Turns "Across" into "Down" or "downs" into "acrosses", and so on. It's none for any other word.

@@ -62,6 +62,10 @@ test "other numbers aren't mentions" {
     == ""
 }
 
+test "a longer word that begins like a direction isn't one" {
+  expect found("12 {each("Down", "Acrosses")}{each("x", "é", "𐐀").repeat(each(1, 2, 20))}") == ""
+}
+
 test "a flag is found wherever it is" {
   expect found("[17?]- and 23-Across") == "17A! 23A"
   expect found("x[3?]D") == "3D!"

@@ -12,7 +12,8 @@ SIDE = 255
 
 
 def run(exit_code, *arguments):
-    result = subprocess.run([os.environ["PROGRAM"], *arguments], capture_output=True, text=True)
+    command = [os.environ["PROGRAM"], *arguments]
+    result = subprocess.run(command, capture_output=True, text=True, timeout=60)
     assert result.returncode == exit_code, (arguments, result.returncode, result.stderr)
     return result.stdout
 
@@ -123,3 +124,9 @@ assert run(2, "check", "huge.puz") == ""
 write_rebus_puz("diagonal.puz", bytes(at % (SIDE + 1) == 0 for at in range(SIDE**2)), b"A" * 2000)
 drawing = run(0, "print", "diagonal.puz", "--boxes", "--grid")
 assert drawing.count("A" * 2000) == SIDE and len(drawing) < 20_000_000
+
+# A megabyte of near misses in one clue. Each takes many minutes if the search is quadratic.
+for part in ("1é", "1 ", "1-", "[1", "1, ", "a-", " "):
+    with open("long.txt", "w", encoding="utf-8") as file:
+        print("Grid:", "AT", "Across:", f"1. x{part * 500_000}; 1 Across", sep="\n", file=file)
+    assert run(0, "build", "long.txt", "-o", "long.puz", "--replace").startswith("Finished")
