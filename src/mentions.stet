@@ -16,7 +16,27 @@ pub type Standing =
   | doubtful  // It may be no reference at all, as in "3D movie", so its number is never changed.
   | flagged   // It's written [12?]. The flag is in the text so that it lasts, and shows in any app.
 
+// How pieces are written, byte for byte.
+pub spec fn written(pieces: [Piece]) -> [u8] { pieces.flat_map(piece => written_piece(piece)) }
+
+spec fn written_piece(piece: Piece) -> [u8] {
+  match piece {
+    :words(words) => words.bytes
+    :mention(mention) => written_members(mention.members) + mention.word.bytes
+  }
+}
+
+spec fn written_members(members: [Member]) -> [u8] {
+  members.flat_map(each => written_number(each.number, each.standing is :flagged) + each.gap.bytes)
+}
+
+spec fn written_number(number: Int, is_flagged: Bool) -> [u8] {
+  if is_flagged { "[".bytes + signed_decimal(number) + "?]".bytes } else { signed_decimal(number) }
+}
+
 pub fn format(pieces: [Piece]) -> Text {
+  claim result.bytes == written(pieces)
+
   pieces
     .map(piece => match piece {
       :words(words) => words
@@ -26,6 +46,8 @@ pub fn format(pieces: [Piece]) -> Text {
 }
 
 pub fn Mention.format(self) -> Text {
+  claim result.bytes == written_members(@members) + @word.bytes
+
   @members
       .map(member => {
         if member.standing is :flagged {
@@ -38,10 +60,25 @@ pub fn Mention.format(self) -> Text {
     + @word
 }
 
+// A mention's direction, if it has one, is the one that its word spells.
+spec fn is_spelled(direction: Direction?, word: Str) -> Bool {
+  if direction is some(named) {
+    Spelling.all.any(spelling => word.equals_no_case_ascii(spelling.word(named)))
+  }
+}
+
 pub fn parse(text: Str) -> List<Piece> {
+  // The pieces make up the whole text, so none of it is lost, and each number is one that it shows.
+  claim written(result) == text.bytes
+  claim every piece in result {
+    if piece is :mention(mention) { is_spelled(mention.direction, mention.word) }
+  }
+
   last_direction = last_direction_at(text)
   var pieces = List<Piece>(), done = 0, at = 0
   while at < text.size {
+    invariant 0 <= done <= at and done <= text.size and written(pieces) == text.bytes[..done]
+
     first = number_at(text, at) else {
       at += 1
       continue
@@ -69,7 +106,28 @@ data Link { number: Number, joiner: Joiner, has_dash: Bool, next_start: Size }
 
 type Joiner = comma | conjunction | range
 
+spec fn is_in(text: Str, number: Number) -> Bool {
+  number.start < number.end <= text.size
+    and text.bytes[number.start..number.end] == written_number(number.value, number.is_flagged)
+}
+
+// Where a list's number at this position starts.
+spec fn start_in(links: [Link], last: Number, at: Int) -> Int {
+  if 0 <= at < links.size { links[at].number.start } else { last.start }
+}
+
+// The numbers are all in the text, and each link leads to the next one.
+spec fn is_list_in(text: Str, links: [Link], last: Number) -> Bool {
+  is_in(text, last) and every at, link in links {
+    is_in(text, link.number)
+      and link.number.end <= link.next_start
+      and link.next_start == start_in(links, last, at + 1)
+  }
+}
+
 fn number_at(text: Str, start: Size) -> Number? {
+  claim if result is some(number) { number.start == start and is_in(text, number) }
+
   is_flagged = text.get(start) == '['
   digits_start = if is_flagged { start + 1 } else { start }
   if text.get(digits_start) is not some('1'..='9') { return none }
@@ -78,6 +136,7 @@ fn number_at(text: Str, start: Size) -> Number? {
   end = text.skip(digits_start, ascii_set("0123456789"))
   if text[end..].bytes is ['.' | ':', '0'..='9', ..] { return none }
   value = try text[digits_start..end].to_int()
+  proof one_decimal(text.bytes[digits_start..end])
   if not is_flagged { return Number { value, is_flagged, start, end } }
   if text[end..].starts_with("?]") {
     Number { value, is_flagged, start, end: end + 2 }
@@ -97,8 +156,13 @@ fn continues_token(before: Str) -> Bool {
 
 // Returns the last number of the list that `first` begins, and those that lead up to it.
 fn read_list(text: Str, first: Number) -> (List<Link>, Number) {
+  proved require is_in(text, first)
+  claim is_list_in(text, result.0, result.1) and start_in(result.0, result.1, 0) == first.start
+
   var links = List<Link>(), last = first
   while link_after(text, last) is some(link) and number_at(text, link.next_start) is some(next) {
+    invariant is_list_in(text, links, last) and start_in(links, last, 0) == first.start
+
     links.push(link)
     last = next
   }
@@ -112,6 +176,8 @@ const conjunctions: List<Text> = ["and/or", "and", "or", "&", "/", "+"]
 const range_words: List<Text> = ["through", "thru", "to"]
 
 fn link_after(text: Str, number: Number) -> Link? {
+  claim if result is some(link) { link.number == number and number.end <= link.next_start }
+
   var at = skip_spaces(text, number.end)
   has_dash = accept(text, edit at, dashes)
   has_comma = accept(text, edit at, [","])
@@ -152,6 +218,14 @@ fn read_mention(
   last: Number,
   has_later_direction: Bool,
 ) -> (Mention, Size)? {
+  proved require is_list_in(text, links, last)
+  claim if result is some((mention, _)) { is_spelled(mention.direction, mention.word) }
+  claim if result is some((mention, end)) {
+    start_in(links, last, 0) <= end <= text.size
+      and written_members(mention.members) + mention.word.bytes
+        == text.bytes[start_in(links, last, 0)..end]
+  }
+
   start = links.first()?.number.start else last.start
   lead = word_before(text[..start])
   ending = read_ending(text, last.end, follows_see: lead == "see") else {
@@ -166,6 +240,9 @@ fn read_mention(
 
   var members = List<Member>()
   for at, link in links {
+    invariant start <= start_in(links, last, at) <= text.size
+      and written_members(members) == text.bytes[start..start_in(links, last, at)]
+
     is_certain = ending.is_certain and shares_direction(links, at, lead)
     members.push(member(link.number, is_certain, text[link.number.end..link.next_start]))
   }
