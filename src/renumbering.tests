@@ -87,3 +87,28 @@ test "updated text reads back as the updated mentions" (
 
   expect numbers(mentions.parse(update_text(text, moves))) == numbers(pieces)
 }
+
+// This reads the text as a solver would, with no help from `mentions.parse`. No token has a digit
+// above 3.
+test "whatever surrounds a mention, it's current or flagged after each of two revisions" (
+  lead: List<Token>,
+  rest: List<Token>,
+  turns: Bool,
+) {
+  (word, turned) = each((" Across", " Down"), ("-across", "-down"), ("A", "D"))
+  second = if turns { down(58) } else { across(58) }
+  var moves = Moves()
+  moves[across(47)] = second
+  once = update_text("{clue_of(lead)} 47{word} {clue_of(rest)}", moves)
+
+  moves = Moves()
+  moves[second] = across(69)
+  twice = update_text(once, moves)
+
+  if once.contains("47") {
+    expect once.contains(" [47?]{word} ") and twice.contains(" [47?]{word} ")
+  } else {
+    expect once.contains(" 58{if turns { turned } else { word }} ")
+    expect twice.contains(" 69{word} ") or twice.contains(" [58?]")
+  }
+}

@@ -64,3 +64,37 @@ test "so does a grid with a few squares changed" (before: Sketch, changes: [(u8,
   for (at, tile) in changes { after.tiles[Int(at) % (before.width * before.height)] = tile }
   compare_with_model(before.grid(), after.grid())
 }
+
+// Returns the entry that has the clue with this number, and what that clue mentions.
+fn find_clue(puzzle: Puzzle, number: Int) -> (Entry, Text)? {
+  prefix = "Clue #{number}; not "
+  expect puzzle.clues.count(clue => clue.starts_with(prefix)) <= 1
+  at = try puzzle.clues.find_where(clue => clue.starts_with(prefix))
+  (puzzle.grid.entries[at], puzzle.clues[at].trim_prefix(prefix))
+}
+
+test "over many revisions, a clue keeps its answer, and a mention its target or its flag" (
+  start: Sketch,
+  changes: [(u8, Tile); 6],
+) {
+  first = start.grid()
+  count = first.entries.size
+  clues = List.filled_by(count, at => "Clue #{at}; not {first.entries[(at + 1) % count].label}")
+  var sketch = copy start, puzzle = Puzzle(About {}, first, clues)
+  for (square, tile) in changes {
+    sketch.tiles[Int(square) % (start.width * start.height)] = tile
+    revised = revise(puzzle, sketch.grid()).puzzle
+    for number in 0..count {
+      (entry, mention) = find_clue(revised, number) else continue
+      (_, earlier) = find_clue(puzzle, number) else panic("a clue came back from nowhere")
+      expect entry.answer == first.entries[number].answer
+      expect mention == match find_clue(revised, (number + 1) % count) {
+        some((target, _)) => "{target.label}"
+        none if earlier.starts_with("[") => earlier
+        none => "[" + earlier.replace(" ", "?] ")
+      }
+    }
+
+    puzzle = revised
+  }
+}
