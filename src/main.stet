@@ -61,7 +61,7 @@ data Outcome { output: Text, exit_code: u8 = 0 }
 // Every command that saves a puzzle ends with this, so none can call an unfinished one done.
 fn verdict(puzzle: Puzzle, preface: Str = "") -> Outcome {
   claim (result.exit_code == 0) == attention.concerns(puzzle).is_empty()
-  claim result.output.starts_with(preface)
+  claim result.output == preface + report.of_concerns(attention.concerns(puzzle))
 
   concerns = attention.concerns(puzzle)
   Outcome {

@@ -266,6 +266,8 @@ test "revise never overwrites what it reads, and refuses a wrong change" with sc
       == refusal("{input}: this is an input, so choose another name for the output")
     expect run_command("revise a.puz --set r4c1=A -o b.puz")
       == refusal("--set r4c1=A is outside the grid, which ends at r3c3")
+    expect run_command("revise a.puz --grid a.txt -o b.puz")
+      == refusal("a.txt: line 1: square 6 should look like A, #, [HEART] or (A)")
     expect run_command("revise a.puz -o b.puz").stderr.contains("revise needs --grid or --set")
     expect run_command("print a.puz").stdout == typed and read_file_bytes("b.puz") is none
   })
@@ -299,6 +301,20 @@ test "clue refuses a place or a file that isn't there" with scenarios {
 
 fn stored(path: Str) -> puz_file.File {
   puz_file.decode(read_file_bytes(path) else panic("it's missing"))
+}
+
+test "every command refuses a file with a clue too few, and saves nothing" with scenarios {
+  with_puzzle(() => {
+    var file = stored("a.puz")
+    file.clues.remove(0)
+    bytes = puz_file.encode(file)
+    write_file("a.puz", bytes)
+    expect_refused(
+      each(Reader.all),
+      bytes,
+      "it has 3 clues for 4 answers, so there's no telling which goes with which",
+    )
+  })
 }
 
 test "clue keeps a solver's progress and sections that it doesn't know" with scenarios {

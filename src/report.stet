@@ -90,12 +90,18 @@ pub fn of_rewrite(place: Place, replaced: Str) -> Text {
 }
 
 pub fn of_concerns(concerns: [Concern]) -> Text {
+  claim result.starts_with("Finished") == concerns.is_empty()
+  claim every concern in concerns { result.contains(line(concern.place, concern.text)) }
+
   if concerns.is_empty() {
     return "Finished: every answer has a clue, and no mention is flagged.\n"
   }
 
   var text = "Needs attention:\n"
-  for concern in concerns {
+  for at, concern in concerns {
+    invariant text.starts_with("Needs")
+    invariant every done in concerns[..at] { text.contains(line(done.place, done.text)) }
+
     text.add(line(concern.place, concern.text))
     for fault in concern.faults { text.add("    {describe(fault)}\n") }
   }

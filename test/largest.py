@@ -90,6 +90,10 @@ for at, (_, start, answer) in enumerate(before):
         assert clues[at].split(";")[0] + ";" in report
 assert new_clues == expected and len(expected) == len(clues) - 2
 
+# The report shows each clue whose mention was changed.
+changes = report.split("Mentions changed:\n")[1].split("\n\n")[0].splitlines()
+assert sorted(line.split(": ")[1] for line in changes) == sorted(set(expected) - set(clues))
+
 # A new grid that has none of the answers sets every clue aside, and prints each under its old name.
 with open("other.txt", "w") as file:
     print("123", file=file)
