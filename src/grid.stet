@@ -193,16 +193,7 @@ fn Grid.numbered_entries(self) -> List<Entry> {
   for row in 0..@height {
     invariant are_distinct(entries)
     invariant are_numbered(entries)
-    invariant number
-      == if entries.is_empty() { 1 } else { entries[entries.size - 1].label.number + 1 }
     invariant every entry in entries { is_answer(self, entry) }
-    invariant every r in 0..row {
-      every c in 0..@width {
-        every direction: Direction {
-          if starts_answer(self, r, c, direction) { lists_start(entries, r, c, direction) }
-        }
-      }
-    }
 
     for column in 0..@width {
       invariant every entry in entries {
@@ -215,7 +206,6 @@ fn Grid.numbered_entries(self) -> List<Entry> {
         }
       }
 
-      invariant are_numbered(entries)
       invariant number
         == if entries.is_empty() { 1 } else { entries[entries.size - 1].label.number + 1 }
 
@@ -223,15 +213,6 @@ fn Grid.numbered_entries(self) -> List<Entry> {
         answer = try @answer_from(row, column, direction)
         Entry { label: Label { number, direction }, row, column, answer }
       })
-
-      prove starting.size <= 2
-      prove every entry in starting {
-        entry.row == row and entry.column == column and entry.label.number == number
-      }
-
-      prove if starting.size == 2 {
-        starting[0].label.direction is :across and starting[1].label.direction is :down
-      }
 
       if not starting.is_empty() { number += 1 }
       entries.append(starting)

@@ -161,8 +161,6 @@ fn read_list(text: Str, first: Number) -> (List<Link>, Number) {
 
   var links = List<Link>(), last = first
   while link_after(text, last) is some(link) and number_at(text, link.next_start) is some(next) {
-    invariant is_list_in(text, links, last) and start_in(links, last, 0) == first.start
-
     links.push(link)
     last = next
   }

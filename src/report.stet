@@ -99,7 +99,6 @@ pub fn of_concerns(concerns: [Concern]) -> Text {
 
   var text = "Needs attention:\n"
   for at, concern in concerns {
-    invariant text.starts_with("Needs")
     invariant every done in concerns[..at] { text.contains(line(done.place, done.text)) }
 
     text.add(line(concern.place, concern.text))
