@@ -44,6 +44,8 @@ pub fn save_puzzle(puzzle: Puzzle, out: cli.File, inputs: [cli.File], may_replac
     }
   }
 
+  claim before puz_file.encode(saved) { puz.has_texts_of(saved, puzzle) }
+
   bytes = puz_file.encode(puz.from_puzzle(puzzle)) catch e { fail refusal(out, "{e}") }
   {
     for input in inputs {
@@ -71,6 +73,10 @@ pub data Rewrite { puzzle: Puzzle, place: Place, replaced: Text }
 // Changes one text in place. The grid stays the same, so the file keeps a solver's progress and
 // all of its sections.
 pub fn rewrite(file: cli.File, place_name: Str, text: Str, ignores_checksums: Bool) -> Rewrite {
+  claim if succeeds {
+    last puz_file.encode(saved) returned _ and puz.has_texts_of(saved, result.puzzle)
+  }
+
   var done: Rewrite? = none
   io.update(file.path(), contents => {
     bytes = contents else fail io.error(file.path(), :missing)

@@ -79,6 +79,16 @@ fn run(options: Options) -> Outcome {
   claim if succeeds { puz_file.decode never failed and puz.to_puzzle never failed }
   claim before puz_file.encode(_) { puz_file.decode never failed and puz.to_puzzle never failed }
 
+  // The puzzle that's judged is the one that was saved, and the verdict is what the user gets.
+  claim before verdict(judged, _) {
+    (every files.save_puzzle(saved, _, _, _) returned _ { saved == judged })
+      and every files.rewrite(_, _, _, _) returned done { done.puzzle == judged }
+  }
+
+  claim if succeeds and options.command is not :print(_, _) {
+    last verdict returned outcome and result == outcome
+  }
+
   match options.command {
     :build(text, build) => {
       puzzle = files.load_typed_puzzle(text)
