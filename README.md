@@ -85,15 +85,16 @@ These are proved for every input. The proofs cover runs that finish, and don't r
 | A grid's answers are exactly its runs of two or more white squares, spelled out and numbered in reading order. A puzzle has one clue, which may be blank, for each. | Reading the squares from a file or from text, and `build` putting each typed clue at its number. |
 | A revision keeps a clue exactly when its answer is unchanged, and either each grid has that answer once or it's in the same place in a grid of the same size. No clue reaches a different answer, and none overwrites another. The author and the copyright stay as they are. | Making the new grid from `--grid` and `--set`. |
 | In a kept clue, the title and the notes, each mention that's found is written back with its target's current number, or with a flag. No flag is cleared, and the text around the mentions isn't changed. | Which words are found as mentions, and which of those are of the first kind above. The word that's written when Across turns to Down. That the next revision finds the same mentions and flags again. |
-| `revise` prints a line for every written clue that it sets aside, or exits with 3. | How that line is worded, the reason under it, the count of kept clues, and the list of changed mentions. |
+| Unless it fails with 2 or 3, `revise` prints a line for every written clue that it sets aside. | How that line is worded, the reason under it, the count of kept clues, and the list of changed mentions. |
 | A puzzle is called finished, with exit code 0, exactly when no clue is blank and no mention found in a clue, the title or the notes is flagged or, if it's of the first kind, points at nothing. Otherwise each such text is listed. The puzzle that's judged is the one that was passed on to be saved. | What counts as blank, and the reasons that are given. |
 | No command ignores checksums unless it's asked to, and none succeeds or encodes a file to save once the reader has refused its input. | That the reader notices damage. It's tried on every wrong byte and every cut of a small file. NOTES.md lists what the format can't show. |
 | `revise` overwrites a file only with `--replace`, and only after the system has said that it isn't the original. | That links and other names for the original are recognized. A file that another program swaps in after that check isn't covered. |
-| A puzzle's clues, title, credits and notes go to and from the fields of a `.puz` unchanged. `clue` changes just one of those texts. | The file's bytes and checksums, its circles and rebuses, that it reads back the same, and that `clue` finds the place that's named, shows the old text and keeps a solver's progress. |
+| A puzzle's clues, title, credits and notes go to and from the fields of a `.puz` unchanged. Rewriting one of those texts changes no other. | The file's bytes and checksums, its circles and rebuses, that it reads back the same, and that `clue` rewrites just the place that's named, shows the old text and keeps a solver's progress. |
 
 Checked on every run: a grid with more than 1,000,000 letters is refused. It's proved that no grid
 gets past that check.
 
-Also only tested: `print` and its boxes, saving through crashes and beside other runs, and the
-largest grid, which is 255 by 255. Memory was only measured by hand. The files were checked against a
-reader in test/, but haven't been opened in a solving app.
+Also only tested: that a valid command is accepted and saves its file, `print` and its boxes, saving
+through crashes and beside other runs, and the largest grid, which is 255 by 255. Memory was only
+measured by hand. The files were checked against a reader in test/, but haven't been opened in a
+solving app.

@@ -191,6 +191,7 @@ fn Grid.numbered_entries(self) -> List<Entry> {
 
   var entries = List<Entry>(), number = 1
   for row in 0..@height {
+    // The answers so far stay distinct, since each new one has a later square and a higher number.
     invariant are_distinct(entries)
     invariant are_numbered(entries)
     invariant every entry in entries { is_answer(self, entry) }

@@ -89,6 +89,10 @@ fn run(options: Options) -> Outcome {
     last verdict returned outcome and result == outcome
   }
 
+  claim if succeeds {
+    every revise(_, _, _) returned outcome { result == outcome }
+  }
+
   match options.command {
     :build(text, build) => {
       puzzle = files.load_typed_puzzle(text)
