@@ -112,3 +112,8 @@ test "whatever surrounds a mention, it's current or flagged after each of two re
     expect twice.contains(" 69{word} ") or twice.contains(" [58?]")
   }
 }
+
+test "a mention that's typeset with another space or dash doesn't go stale" {
+  expect updated("2\u{2007}Across, 2\u{200b} Across") == "3\u{2007}Across, 3\u{200b} Across"
+  expect updated("2—Across, 2−Across") == "[2?]—Across, [2?]−Across"
+}
