@@ -1,3 +1,4 @@
+import unicode
 import ./samples { Token, clue_of }
 
 fn across(number: Int) -> Label { Label { number, direction: :across } }
@@ -116,4 +117,24 @@ test "whatever surrounds a mention, it's current or flagged after each of two re
 test "a mention that's typeset with another space or dash doesn't go stale" {
   expect updated("2\u{2007}Across, 2\u{200b} Across") == "3\u{2007}Across, 3\u{200b} Across"
   expect updated("2—Across, 2−Across") == "[2?]—Across, [2?]−Across"
+}
+
+// Moves 47 Across and 47 Down, and then reads the text as a solver would.
+fn expect_current_or_flagged(text: Str) {
+  var moves = Moves()
+  moves[across(47)] = across(58)
+  moves[down(47)] = down(58)
+  expect not update_text(text, moves).replace("[47?]", "").contains("47")
+}
+
+test "no space, dash or invisible character hides a mention" {
+  property = each("White_Space", "Dash", "Default_Ignorable_Code_Point")
+  for range in (unicode.property_ranges(property) else panic("Unicode has it")).chunks(2) {
+    for code in range[0]..=range[1] {
+      gap = Char.of(u32(code)) else panic("it isn't a surrogate")
+      expect_current_or_flagged("47{gap}Across")
+      expect_current_or_flagged("47-{gap}Down")
+      expect_current_or_flagged("47{gap} and 1{gap}{gap}Across")
+    }
+  }
 }
