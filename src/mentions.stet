@@ -102,7 +102,7 @@ pub fn parse(text: Str) -> List<Piece> {
 data Number { value: Int, is_flagged: Bool, start: Size, end: Size }
 
 // A number that's followed by another in a list.
-data Link { number: Number, joiner: Joiner, has_dash: Bool, next_start: Size }
+data Link { number: Number, joiner: Joiner, has_hyphen: Bool, next_start: Size }
 
 type Joiner = comma | conjunction | range
 
@@ -168,20 +168,18 @@ fn read_list(text: Str, first: Number) -> (List<Link>, Number) {
   (links, last)
 }
 
-const spaces: List<Text> = [" ", "\t", "\r", "\n", "\u{a0}", "\u{2009}", "\u{202f}"]
-const dashes: List<Text> = ["-", "\u{2010}", "\u{2011}", "\u{2013}"]
 const conjunctions: List<Text> = ["and/or", "and", "or", "&", "/", "+"]
 const range_words: List<Text> = ["through", "thru", "to"]
 
 fn link_after(text: Str, number: Number) -> Link? {
   claim if result is some(link) { link.number == number and number.end <= link.next_start }
 
-  var at = skip_spaces(text, number.end)
-  has_dash = accept(text, edit at, dashes)
+  var at = number.end
+  gap = read_gap(text, edit at)
   has_comma = accept(text, edit at, [","])
   joiner: Joiner = if accept(text, edit at, conjunctions) {
     :conjunction
-  } else if accept(text, edit at, range_words) or (has_dash and not has_comma) {
+  } else if accept(text, edit at, range_words) or (gap.has_dash() and not has_comma) {
     :range
   } else if has_comma {
     :comma
@@ -189,7 +187,7 @@ fn link_after(text: Str, number: Number) -> Link? {
     return none
   }
 
-  Link { number, joiner, has_dash, next_start: at }
+  Link { number, joiner, has_hyphen: gap is :hyphen, next_start: at }
 }
 
 // Moves past one of the choices, in any case, and the spaces after it.
@@ -200,9 +198,32 @@ fn accept(text: Str, edit at: Size, choices: [Text]) -> Bool {
 }
 
 fn skip_spaces(text: Str, start: Size) -> Size {
-  var at = start
-  while size_of_choice(text[at..], spaces) is some(size) { at += size }
-  at
+  start + unicode.split_prefix_where(text[start..], is_spacing).0.size
+}
+
+// Text that's pasted from a page layout has spaces of many widths, and marks that can't be seen.
+fn is_spacing(char: Char) -> Bool { char.is_space() or unicode.is_default_ignorable(char) }
+
+// Unicode files the swung dash and the minus signs apart from the other dashes.
+fn is_dash(char: Char) -> Bool {
+  unicode.category(char) is :dash_punctuation
+    or char is '\u{2053}' | '\u{207b}' | '\u{208b}' | '\u{2212}'
+}
+
+// What stands between a number and the next word. An en dash counts as a hyphen.
+type Gap = empty | spaces | hyphen | other_dash
+
+fn Gap.has_dash(self) -> Bool { self is :hyphen | :other_dash }
+
+// Moves past any spaces and dashes.
+fn read_gap(text: Str, edit at: Size) -> Gap {
+  (gap, _) = unicode.split_prefix_where(text[at..], char => is_spacing(char) or is_dash(char))
+  at += gap.size
+  match gap.char_list().filter(is_dash) {
+    [] => if gap.is_empty() { :empty } else { :spaces }
+    ['-' | '\u{2010}' | '\u{2011}' | '\u{2013}'] => :hyphen
+    else => :other_dash
+  }
 }
 
 fn size_of_choice(text: Str, choices: [Text]) -> Size? {
@@ -254,8 +275,8 @@ fn read_mention(
 
 // The first number in "17- but not 23-Across" has a dash that waits for a direction further on.
 fn has_loose_dash(text: Str, number: Number) -> Bool {
-  size = size_of_choice(text[number.end..], dashes) else return false
-  word_at(text, number.end + size).is_empty()
+  (dashes, _) = unicode.split_prefix_where(text[number.end..], is_dash)
+  not dashes.is_empty() and word_at(text, number.end + dashes.size).is_empty()
 }
 
 // Returns where the last "across" or "down" begins, or 0 if there's none.
@@ -288,13 +309,13 @@ const list_leads: List<Text> = ["", "see", "with", "of", "to", "in", "for", "lik
 // "17- and 23-Across" and "See 17 and 23 Across", but may not in "At 17, 23 Across won gold".
 fn shares_direction(links: [Link], at: Size, lead: Str) -> Bool {
   if links[at].joiner is :range { return false }
-  if links[at].has_dash { return true }
+  if links[at].has_hyphen { return true }
   links[links.size - 1].joiner is :conjunction and (at > 0 or list_leads.has(lead))
 }
 
 // Returns the last word in small letters, with any hyphen that ends it.
 fn word_before(before: Str) -> Text {
-  (rest, _) = unicode.split_suffix_where(before, char => char.is_space())
+  (rest, _) = unicode.split_suffix_where(before, is_spacing)
   (_, word) = unicode.split_suffix_where(rest, char => unicode.is_letter(char) or char == '-')
   word.lower_ascii()
 }
@@ -327,19 +348,22 @@ fn spelling_of(word: Str) -> (Spelling, Direction)? {
 }
 
 fn read_ending(text: Str, number_end: Size, follows_see: Bool) -> Ending? {
-  var start = skip_spaces(text, number_end)
-  has_dash = accept(text, edit start, dashes)
-  is_apart = start > number_end and not has_dash
+  var start = number_end
+  gap = read_gap(text, edit start)
   word = word_at(text, start)
   (spelling, direction) = try spelling_of(word)
-  if spelling is :initial and is_apart { return none }  // As in "Is 12 a prime?"
+
+  // As in "Is 12 a prime?" or "See 12—a pun".
+  if spelling is :initial and gap is :spaces | :other_dash { return none }
 
   end = start + word.size
   if end_of_second_direction(text, end, word) is some(both_end) {
     return Ending { direction: none, is_certain: false, start, end: both_end }
   }
 
-  could_be_prose = is_apart and word is "down" | "downs" and not follows_see  // "2 down, 1 to go"
+  // As in "Age 12—Down Under" or "2 down, 1 to go".
+  could_be_prose =
+    gap is :other_dash or (gap is :spaces and word is "down" | "downs" and not follows_see)
   Ending { direction, is_certain: spelling is :full | :plural and not could_be_prose, start, end }
 }
 
@@ -348,7 +372,7 @@ fn read_ending(text: Str, number_end: Size, follows_see: Bool) -> Ending? {
 fn end_of_second_direction(text: Str, word_end: Size, word: Str) -> Size? {
   var at = skip_spaces(text, word_end)
   if not accept(text, edit at, conjunctions) { return none }
-  _ = accept(text, edit at, dashes)
+  _ = read_gap(text, edit at)
   other = word_at(text, at)
   if other == word or other == opposite_word(word) { at + other.size } else { none }
 }

@@ -50,6 +50,11 @@ test "what might be ordinary words is doubtful" {
   expect found(each("See 12", "12 Across and Down", "12-Down/-Across")) == "12~"
 }
 
+test "a long dash may be a pause, so it never makes a mention certain" {
+  expect found(each("12—Down", "12--Down", "Age 12 — Down Under")) == "12D~"
+  expect found("See 12—a pun") == "12~" and found("It's 12—a dozen") == ""
+}
+
 test "a number whose dash waits for a later direction isn't missed" {
   expect found(each("17- but not 23-Across", "17- vs. 23-Across", "17-; 23-Across")) == "17~ 23A"
   expect found(each("2- or 3-pointer", "Across a 2- or 3-", "3-pointer, down low")) == ""
