@@ -138,3 +138,9 @@ test "no space, dash or invisible character hides a mention" {
     }
   }
 }
+
+test "a number that follows a mention doesn't hide it" {
+  expect updated("See 2, 3rd word") == "See [2?], 3rd word"
+  expect updated("2- and 4th part of 1-Across") == "[2?]- and 4th part of 1-Across"
+  expect updated("2- and 3-letter start of 1-Across") == "[2?]- and 3-letter start of 1-Across"
+}
