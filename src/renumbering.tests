@@ -144,3 +144,8 @@ test "a number that follows a mention doesn't hide it" {
   expect updated("2- and 4th part of 1-Across") == "[2?]- and 4th part of 1-Across"
   expect updated("2- and 3-letter start of 1-Across") == "[2?]- and 3-letter start of 1-Across"
 }
+
+test "whatever follows, a pointer or a suspended hyphen is current or flagged" (next: List<Token>) {
+  rest = each("", ", ", " and ", " to ") + each(" ", "2", "2nd", "2-", "2% ") + clue_of(next)
+  expect_current_or_flagged(each("See 47 {rest}", "47- {rest} 1-Across"))
+}
