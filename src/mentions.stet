@@ -161,11 +161,22 @@ fn read_list(text: Str, first: Number) -> (List<Link>, Number) {
 
   var links = List<Link>(), last = first
   while link_after(text, last) is some(link) and number_at(text, link.next_start) is some(next) {
+    if begins_word(text, next) { break }
     links.push(link)
     last = next
   }
 
   (links, last)
+}
+
+// The number is part of a word, as in "2nd" or "3-letter", so it doesn't carry on a list.
+fn begins_word(text: Str, number: Number) -> Bool {
+  word = word_at(text, end_of_dashes(text, number.end)).lower_ascii()
+  word.get(0) is some(first)
+    and not first.is_digit()
+    and spelling_of(word) is none
+    and not conjunctions.has(word)
+    and not range_words.has(word)
 }
 
 const conjunctions: List<Text> = ["and/or", "and", "or", "&", "/", "+"]
@@ -245,14 +256,16 @@ fn read_mention(
         == text.bytes[start_in(links, last, 0)..end]
   }
 
-  start = links.first()?.number.start else last.start
+  first = links.first()?.number else last
+  start = first.start
   lead = word_before(text[..start])
   ending = read_ending(text, last.end, follows_see: lead == "see") else {
     has_flag = last.is_flagged or links.any(link => link.number.is_flagged)
 
     // "See 12" is a mention, but "See 3rd base" isn't.
-    is_pointer = lead == "see" and word_at(text, last.end).is_empty()
-    is_waiting = has_later_direction and has_loose_dash(text, last)
+    is_pointer = lead == "see" and word_at(text, first.end).is_empty()
+    is_waiting = has_later_direction
+      and (has_loose_dash(text, last) or links.any(link => has_loose_dash(text, link.number)))
     if not (has_flag or is_pointer or is_waiting) { return none }
     Ending { direction: none, is_certain: false, start: last.end, end: last.end }
   }
@@ -275,8 +288,12 @@ fn read_mention(
 
 // The first number in "17- but not 23-Across" has a dash that waits for a direction further on.
 fn has_loose_dash(text: Str, number: Number) -> Bool {
-  (dashes, _) = unicode.split_prefix_where(text[number.end..], is_dash)
-  not dashes.is_empty() and word_at(text, number.end + dashes.size).is_empty()
+  end = end_of_dashes(text, number.end)
+  end > number.end and word_at(text, end).is_empty()
+}
+
+fn end_of_dashes(text: Str, start: Size) -> Size {
+  start + unicode.split_prefix_where(text[start..], is_dash).0.size
 }
 
 // Returns where the last "across" or "down" begins, or 0 if there's none.
@@ -384,7 +401,7 @@ const max_word_bytes = 16
 fn word_at(text: Str, start: Size) -> Str {
   unicode.split_prefix_where(
     text[start..].first_bytes(max_word_bytes),
-    char => unicode.is_letter(char) or char.is_digit(),
+    char => (unicode.is_letter(char) or char.is_digit()) and not is_spacing(char),
   ).0
 }
 
