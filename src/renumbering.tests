@@ -149,3 +149,8 @@ test "whatever follows, a pointer or a suspended hyphen is current or flagged" (
   rest = each("", ", ", " and ", " to ") + each(" ", "2", "2nd", "2-", "2% ") + clue_of(next)
   expect_current_or_flagged(each("See 47 {rest}", "47- {rest} 1-Across"))
 }
+
+test "a number that names both directions doesn't follow just one" {
+  both = each("Across and down", "ACROSS & Down", "Across/Dn", "Across (and Down)")
+  expect updated("3 {both}") == "[3?] {both}"
+}
