@@ -97,3 +97,17 @@ test "the pieces of a clue make up all of it" (tokens: List<Token>, other: Text)
   text = clue_of(tokens) + other
   expect format(parse(text)) == text
 }
+
+test "two directions are read as both, however each is spelled and they're joined" {
+  (one, other) = each(("Across", "Down"), ("Down", "Across"), ("Acrosses", "Dn"), ("Dn", "Ac"))
+  first = each(one, one.lower_ascii(), one.upper_ascii())
+  second = each(other, other.lower_ascii(), other.upper_ascii())
+  joiner = each(" and ", "/", " & -", "-and-", ", and ", " (or ", "—and/or ")
+  expect found("12-{first}{joiner}{second}") == "12~"
+  expect found("12-{first}{each(", ", ", -")}{other}") == "12~"
+}
+
+test "other words after a direction don't make a second one" {
+  rest = each(" and a cat", " down", ", down the hall", " (down under)", " and Downton", " Down")
+  expect found("Put 12-Across{rest}") == "12A"
+}
