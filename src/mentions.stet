@@ -374,7 +374,7 @@ fn read_ending(text: Str, number_end: Size, follows_see: Bool) -> Ending? {
   if spelling is :initial and gap is :spaces | :other_dash { return none }
 
   end = start + word.size
-  if end_of_second_direction(text, end, word) is some(both_end) {
+  if end_of_second_direction(text, end, spelling) is some(both_end) {
     return Ending { direction: none, is_certain: false, start, end: both_end }
   }
 
@@ -386,12 +386,19 @@ fn read_ending(text: Str, number_end: Size, follows_see: Bool) -> Ending? {
 
 // Returns the end of the "and Down" in "12 Across and Down", or the like. "12 Down and Down Under"
 // counts too, or turning it would leave text that's read differently the next time.
-fn end_of_second_direction(text: Str, word_end: Size, word: Str) -> Size? {
-  var at = skip_spaces(text, word_end)
-  if not accept(text, edit at, conjunctions) { return none }
+fn end_of_second_direction(text: Str, word_end: Size, first: Spelling) -> Size? {
+  var at = word_end
   _ = read_gap(text, edit at)
-  other = word_at(text, at)
-  if other == word or other == opposite_word(word) { at + other.size } else { none }
+  has_comma = accept(text, edit at, [","])
+  _ = accept(text, edit at, ["("])
+  has_conjunction = accept(text, edit at, conjunctions)
+  _ = read_gap(text, edit at)
+  word = word_at(text, at)
+  (second, _) = try spelling_of(word)
+  if second is :initial and first is not :initial { return none }  // "12 Across and a cat"
+
+  // A comma is enough in "12-Across, -Down", but not in "12-Across, down the hall".
+  if has_conjunction or (has_comma and word != word.lower_ascii()) { at + word.size } else { none }
 }
 
 // This is well over the longest direction, so a word that's cut to it can't be taken for one.
