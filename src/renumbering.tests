@@ -154,3 +154,11 @@ test "a number that names both directions doesn't follow just one" {
   both = each("Across and down", "ACROSS & Down", "Across/Dn", "Across (and Down)")
   expect updated("3 {both}") == "[3?] {both}"
 }
+
+test "a number in ordinary words isn't rewritten" {
+  expect updated("Route 2 across the U.S.") == "Route [2?] across the U.S."
+  expect updated("Lost by 3 – down and out") == "Lost by [3?] – down and out"
+  expect updated("He was 2 - and 1 Across") == "He was [2?] - and 1 Across"
+  expect updated("Symphony No. 2 and 1-Across") == "Symphony No. [2?] and 1-Across"
+  expect updated("£3 Down") == "£3 Down"
+}
