@@ -119,23 +119,34 @@ test "a mention that's typeset with another space or dash doesn't go stale" {
   expect updated("2—Across, 2−Across") == "[2?]—Across, [2?]−Across"
 }
 
-// Moves 47 Across and 47 Down, and then reads the text as a solver would.
-fn expect_current_or_flagged(text: Str) {
+fn with_47_moved(text: Str) -> Text {
   var moves = Moves()
   moves[across(47)] = across(58)
   moves[down(47)] = down(58)
-  expect not update_text(text, moves).replace("[47?]", "").contains("47")
+  update_text(text, moves)
+}
+
+// This reads the text as a solver would.
+fn expect_current_or_flagged(text: Str) {
+  expect not with_47_moved(text).replace("[47?]", "").contains("47")
+}
+
+fn chars_with(property: Str) -> List<Char> {
+  var chars = List<Char>()
+  for range in (unicode.property_ranges(property) else panic("Unicode has it")).chunks(2) {
+    for code in range[0]..=range[1] {
+      chars.push(Char.of(u32(code)) else panic("it isn't a surrogate"))
+    }
+  }
+
+  chars
 }
 
 test "no space, dash or invisible character hides a mention" {
-  property = each("White_Space", "Dash", "Default_Ignorable_Code_Point")
-  for range in (unicode.property_ranges(property) else panic("Unicode has it")).chunks(2) {
-    for code in range[0]..=range[1] {
-      gap = Char.of(u32(code)) else panic("it isn't a surrogate")
-      expect_current_or_flagged("47{gap}Across")
-      expect_current_or_flagged("47-{gap}Down")
-      expect_current_or_flagged("47{gap} and 1{gap}{gap}Across")
-    }
+  for gap in chars_with(each("White_Space", "Dash", "Default_Ignorable_Code_Point")) {
+    expect_current_or_flagged("47{gap}Across")
+    expect_current_or_flagged("47-{gap}Down")
+    expect_current_or_flagged("47{gap} and 1{gap}{gap}Across")
   }
 }
 
@@ -161,4 +172,22 @@ test "a number in ordinary words isn't rewritten" {
   expect updated("He was 2 - and 1 Across") == "He was [2?] - and 1 Across"
   expect updated("Symphony No. 2 and 1-Across") == "Symphony No. [2?] and 1-Across"
   expect updated("£3 Down") == "£3 Down"
+}
+
+test "a number isn't changed if its direction may be a word of the sentence" (word: Text) {
+  next = "{each(" ", "-", " – ", " “")}{each("the", "Oregon", "é")}{word}"
+  text = "Route 47{each(" ", "\u{a0}", " - ", " – ", "—")}{each("across", "down")}{next}"
+  expect with_47_moved(text).starts_with("Route [47?]")
+}
+
+test "a price isn't changed, in any currency" {
+  for sign in chars_with("Currency_Symbol") {
+    expect with_47_moved("{sign}47 Down") == "{sign}47 Down"
+  }
+}
+
+test "a number isn't changed if it may belong to the words before a list" {
+  lead = each("He was ", "Op. ", "No.", "Hit #", "Catch-", "£")
+  joiner = each(" and ", ", and ", " - and ", " – or ", "—and ", "/")
+  expect with_47_moved("{lead}47{joiner}1-Across").contains("47")
 }
