@@ -145,14 +145,16 @@ fn number_at(text: Str, start: Size) -> Number? {
   }
 }
 
-// Says whether digits after this text belong to something else, as in U2, $5 or 2.5.
+// Says whether digits after this text belong to something else, as in U2, £5 or 2.5.
 fn continues_token(before: Str) -> Bool {
   match before.bytes {
-    [.., '0'..='9', '.' | ':'] | [.., '$'] => true
-    [.., byte] => byte.is_letter() or byte.is_digit()
-    [] => false
+    [.., '0'..='9', '.' | ':'] => true
+    [.., byte] if byte.is_letter() or byte.is_digit() => true
+    else => not unicode.split_suffix_where(before, is_currency_sign).1.is_empty()
   }
 }
+
+fn is_currency_sign(char: Char) -> Bool { unicode.category(char) is :currency_symbol }
 
 // Returns the last number of the list that `first` begins, and those that lead up to it.
 fn read_list(text: Str, first: Number) -> (List<Link>, Number) {
@@ -222,17 +224,27 @@ fn is_dash(char: Char) -> Bool {
 }
 
 // What stands between a number and the next word. An en dash counts as a hyphen.
-type Gap = empty | spaces | hyphen | other_dash
+type Gap =
+  | empty
+  | spaces
+  | hyphen
+  | spaced_hyphen  // It has a space before it, so it may be a pause in a sentence.
+  | other_dash
 
-fn Gap.has_dash(self) -> Bool { self is :hyphen | :other_dash }
+fn Gap.has_dash(self) -> Bool { self is not :empty | :spaces }
 
 // Moves past any spaces and dashes.
 fn read_gap(text: Str, edit at: Size) -> Gap {
   (gap, _) = unicode.split_prefix_where(text[at..], char => is_spacing(char) or is_dash(char))
   at += gap.size
-  match gap.char_list().filter(is_dash) {
+  visible = gap.char_list().filter(char => not unicode.is_default_ignorable(char))
+  match visible.filter(is_dash) {
     [] => if gap.is_empty() { :empty } else { :spaces }
-    ['-' | '\u{2010}' | '\u{2011}' | '\u{2013}'] => :hyphen
+    ['-' | '\u{2010}' | '\u{2011}' | '\u{2013}'] => if is_dash(visible[0]) {
+      :hyphen
+    } else {
+      :spaced_hyphen
+    }
     else => :other_dash
   }
 }
@@ -330,9 +342,11 @@ fn shares_direction(links: [Link], at: Size, lead: Str) -> Bool {
   links[links.size - 1].joiner is :conjunction and (at > 0 or list_leads.has(lead))
 }
 
-// Returns the last word in small letters, with any hyphen that ends it.
+// Returns the last word in small letters, with any hyphen that ends it. The mark in "No. 5" or "#5"
+// counts as a word, so that the number isn't taken to begin a list.
 fn word_before(before: Str) -> Text {
   (rest, _) = unicode.split_suffix_where(before, is_spacing)
+  if rest.ends_with(".") or rest.ends_with("#") { return rest.last_bytes(1) }
   (_, word) = unicode.split_suffix_where(rest, char => unicode.is_letter(char) or char == '-')
   word.lower_ascii()
 }
@@ -371,17 +385,26 @@ fn read_ending(text: Str, number_end: Size, follows_see: Bool) -> Ending? {
   (spelling, direction) = try spelling_of(word)
 
   // As in "Is 12 a prime?" or "See 12—a pun".
-  if spelling is :initial and gap is :spaces | :other_dash { return none }
+  is_apart = gap is :spaces | :other_dash or (gap is :spaced_hyphen and follows_see)
+  if spelling is :initial and is_apart { return none }
 
   end = start + word.size
   if end_of_second_direction(text, end, spelling) is some(both_end) {
     return Ending { direction: none, is_certain: false, start, end: both_end }
   }
 
-  // As in "Age 12—Down Under" or "2 down, 1 to go".
+  // As in "Age 12—Down Under", "2 down, 1 to go" or "Route 66 across the U.S."
+  is_ordinary = word is "down" | "downs" or (word == "across" and sentence_goes_on(text, end))
   could_be_prose =
-    gap is :other_dash or (gap is :spaces and word is "down" | "downs" and not follows_see)
+    gap is :other_dash or (gap is :spaces | :spaced_hyphen and is_ordinary and not follows_see)
   Ending { direction, is_certain: spelling is :full | :plural and not could_be_prose, start, end }
+}
+
+// More follows this word than punctuation, or an answer's length as in "12 across (5)".
+fn sentence_goes_on(text: Str, word_end: Size) -> Bool {
+  var at = word_end
+  gap = read_gap(text, edit at)
+  gap is not :empty and text.get(at) is some(next) and next != '('
 }
 
 // Returns the end of the "and Down" in "12 Across and Down", or the like. "12 Down and Down Under"

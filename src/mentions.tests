@@ -50,6 +50,14 @@ test "what might be ordinary words is doubtful" {
   expect found(each("See 12", "12 Across and Down", "12-Down/-Across")) == "12~"
 }
 
+test "a small across is certain where it can't lead on to more words" {
+  expect found(
+    each("Like 12 across (5)", "12 across, say", "12 across's", "See 12 across now", "12-across is")
+  ) == "12A"
+  expect found(each("12 - Across is", "12 - across")) == "12A" and found("12 across is") == "12A~"
+  expect found("See 12 - a pun") == "12~" and found("12 - D") == "12D~"
+}
+
 test "a long dash may be a pause, so it never makes a mention certain" {
   expect found(each("12—Down", "12--Down", "Age 12 — Down Under")) == "12D~"
   expect found("See 12—a pun") == "12~" and found("It's 12—a dozen") == ""
