@@ -131,3 +131,8 @@ test "rebuses that don't fit in their section aren't written" {
     from_puzzle(clued(grid_of("[{"A".repeat(65_532)}]B")))
   ) fails puz_file.WriteError.section_too_long
 }
+
+test "circles whose name was overwritten with zeros aren't dropped" {
+  bytes = puz_file.encode(from_puzzle(full_puzzle("Café")))
+  expect read_back(bytes.replace("GEXT", "\u{0}".repeat(4))) is none
+}

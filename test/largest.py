@@ -134,3 +134,9 @@ for part in ("1é", "1 ", "1-", "[1", "1, ", "a-", " "):
     with open("long.txt", "w", encoding="utf-8") as file:
         print("Grid:", "AT", "Across:", f"1. x{part * 500_000}; 1 Across", sep="\n", file=file)
     assert run(0, "build", "long.txt", "-o", "long.puz", "--replace").startswith("Finished")
+
+# A stray byte after megabytes of padding. This takes many minutes if reading it is quadratic.
+for padding in (b"\0", b"    \0\0\0\0\0"):
+    with open("long.puz", "rb") as original, open("padded.puz", "wb") as file:
+        file.write(original.read() + padding * (9_000_000 // len(padding)) + b"\x1a")
+    assert run(2, "check", "padded.puz") == ""
