@@ -136,3 +136,19 @@ test "circles whose name was overwritten with zeros aren't dropped" {
   bytes = puz_file.encode(from_puzzle(full_puzzle("Café")))
   expect read_back(bytes.replace("GEXT", "\u{0}".repeat(4))) is none
 }
+
+test "a run of zeros goes unnoticed only if it wipes out the rebuses or circles to the end" {
+  puzzle = full_puzzle("Café")
+  bytes = puz_file.encode(from_puzzle(puzzle))
+  for start in 0..bytes.size {
+    var damaged = copy bytes
+    for end in start..bytes.size {
+      damaged[end] = 0
+      if read_back(damaged) is some(found) and found != puzzle {
+        lost = bytes[start..].trim_chars("\u{0}")
+        expect lost.starts_with("GRBS") or lost.starts_with("GEXT")
+        expect damaged[start..].all(byte => byte == 0)
+      }
+    }
+  }
+}
