@@ -137,7 +137,7 @@ test "circles whose name was overwritten with zeros aren't dropped" {
   expect read_back(bytes.replace("GEXT", "\u{0}".repeat(4))) is none
 }
 
-test "a run of zeros goes unnoticed only if it wipes out the rebuses or circles to the end" {
+test "a run of zeros goes unnoticed only where it leaves a sound file with no rebuses or circles" {
   puzzle = full_puzzle("Café")
   bytes = puz_file.encode(from_puzzle(puzzle))
   for start in 0..bytes.size {
@@ -145,10 +145,18 @@ test "a run of zeros goes unnoticed only if it wipes out the rebuses or circles 
     for end in start..bytes.size {
       damaged[end] = 0
       if read_back(damaged) is some(found) and found != puzzle {
-        lost = bytes[start..].trim_chars("\u{0}")
-        expect lost.starts_with("GRBS") or lost.starts_with("GEXT")
-        expect damaged[start..].all(byte => byte == 0)
+        expect ["GRBS", "GEXT"].any(
+          name => is_wiped(damaged, bytes.find_bytes(name) else panic("it has both"))
+        )
       }
     }
   }
+}
+
+// The section of a 3 by 3 grid is zero to the file's end, which passes for padding. Or its checksum
+// and body are both zero, and so agree.
+fn is_wiped(bytes: [u8], section_start: Size) -> Bool {
+  section = bytes[section_start..]
+  section.all(byte => byte == 0)
+    or (section[..4].all(byte => byte.is_letter()) and section[6..17].all(byte => byte == 0))
 }

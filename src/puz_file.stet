@@ -107,6 +107,10 @@ fn read_sections(edit input: Cursor, ignores_checksums: Bool) -> List<Section> {
   // Downloaded files often end in a line break or in padding.
   while not input.rest.all(byte => byte == 0 or byte.is_space()) {
     name = [input.u8(), input.u8(), input.u8(), input.u8()]
+
+    // No checksum covers the name, and nine zeros would pass for a whole section.
+    if not name.all(byte => byte is '!'..='~') { fail ReadError.bad_section }
+
     size = input.le16()
     sum = input.le16()
     body = input.bytes(size)
