@@ -47,3 +47,8 @@ if [ -w /dev/full ]; then
   expect_exit 3 sh -c '"$PROGRAM" revise a.puz --set r1c1=I -o b.puz > /dev/full'
   expect_text err 'the output is incomplete'
 fi
+
+# A terminal that isn't set to UTF-8 mustn't garble a clue.
+expect_exit 2 "$PROGRAM" clue a.puz 1A "$(printf 'Caf\351')"
+expect_text err "isn't valid UTF-8"
+cmp a.puz original.puz
