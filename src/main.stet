@@ -105,7 +105,10 @@ fn run(options: Options) -> Outcome {
     }
     :revise(file, changes) => revise(file, changes, options.ignore_checksums)
     :clue(file, place, text) => {
-      done = files.rewrite(file, place, escapes.unescape(text.text()), options.ignore_checksums)
+      typed = system.raw_name_bytes(text.text()).into_text()
+        else fail Refusal { message: "the new text isn't valid UTF-8" }
+
+      done = files.rewrite(file, place, escapes.unescape(typed), options.ignore_checksums)
       verdict(done.puzzle, preface: report.of_rewrite(done.place, done.replaced))
     }
     :check(file) => verdict(files.load_puzzle(file, options.ignore_checksums))
