@@ -45,3 +45,7 @@ test "the credits have no mentions" {
   expect checked("Article", About { author: "9 Across", copyright: "[9?] Down" })
     .starts_with("Finished")
 }
+
+test "a clue that can't be seen is no clue" {
+  expect checked(each("\u{200b}", " \u{feff}", "\u{1}")).contains("needs a clue")
+}
