@@ -1,6 +1,6 @@
 import ./puzzle { About }
 import ./report
-import ./samples { grid_of }
+import ./samples { chars_with, grid_of }
 
 fn checked(clue: Str, about: About = About {}) -> Text {
   report.of_concerns(concerns(Puzzle(about, grid_of("AT N#"), ["Near", clue])))
@@ -30,8 +30,12 @@ test "flags and mentions of nothing are listed, wherever they are" {
     """
 }
 
-test "a clue is blank only if it has nothing but spaces" (text: Text) {
-  expect is_unwritten(text) == text.char_list().all(char => char.is_space())
+const unseen: List<Char> =
+  ["White_Space", "Default_Ignorable_Code_Point", "Cc"].flat_map(property => chars_with(property))
+
+test "a clue is blank exactly when it has nothing that can be seen" (text: Text) {
+  expect is_unwritten(text) == text.char_list().all(char => unseen.has(char))
+  expect is_unwritten(unseen.map(char => "{char}").join(""))
   expect is_unwritten(" \t\n\u{a0}\u{2009}\u{3000}")
   expect not is_unwritten(each("?", "-", " _ ", "0", "♥"))
 }

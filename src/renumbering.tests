@@ -1,5 +1,4 @@
-import unicode
-import ./samples { Token, clue_of }
+import ./samples { Token, chars_with, clue_of }
 
 fn across(number: Int) -> Label { Label { number, direction: :across } }
 fn down(number: Int) -> Label { Label { number, direction: :down } }
@@ -129,17 +128,6 @@ fn with_47_moved(text: Str) -> Text {
 // This reads the text as a solver would.
 fn expect_current_or_flagged(text: Str) {
   expect not with_47_moved(text).replace("[47?]", "").contains("47")
-}
-
-fn chars_with(property: Str) -> List<Char> {
-  var chars = List<Char>()
-  for range in (unicode.property_ranges(property) else panic("Unicode has it")).chunks(2) {
-    for code in range[0]..=range[1] {
-      chars.push(Char.of(u32(code)) else panic("it isn't a surrogate"))
-    }
-  }
-
-  chars
 }
 
 test "no space, dash or invisible character hides a mention" {

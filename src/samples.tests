@@ -1,4 +1,5 @@
 // Grids and puzzles for the tests of several modules.
+import unicode
 import ./grid { Grid, Square }
 import ./grid_text
 import ./puzzle { About, Puzzle }
@@ -60,3 +61,15 @@ pub table Token | text: Str {
 }
 
 pub fn clue_of(tokens: [Token]) -> Text { tokens.map(token => token.text).join("") }
+
+// Returns every character that has a Unicode property.
+pub fn chars_with(property: Str) -> List<Char> {
+  var chars = List<Char>()
+  for range in (unicode.property_ranges(property) else panic("Unicode has it")).chunks(2) {
+    for code in range[0]..=range[1] {
+      chars.push(Char.of(u32(code)) else panic("it isn't a surrogate"))
+    }
+  }
+
+  chars
+}
