@@ -8,7 +8,12 @@ pub type Fault = no_clue | flagged(Mention) | no_target(Label)
 
 pub data Concern { place: Place, text: Text, faults: List<Fault> }
 
-pub fn is_unwritten(clue: Str) -> Bool { unicode.trim(clue).is_empty() }
+// The clue has nothing that a solver could see.
+pub fn is_unwritten(clue: Str) -> Bool {
+  clue.chars.all(char => {
+    char.is_space() or unicode.is_default_ignorable(char) or unicode.category(char) is :control
+  })
+}
 
 // Every answer has a clue, and nothing is wrong with a mention in a clue, the title or the notes.
 pub spec fn is_finished(puzzle: Puzzle, positions: Map<Label, Size>) -> Bool {
