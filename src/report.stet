@@ -8,6 +8,9 @@ import ./revision { Revision }
 // The line that shows an old clue under its old label and answer. Its mentions are updated too, so
 // that it can be pasted back in.
 pub fn set_aside_line(before: Puzzle, revision: Revision, from: Int) -> Text {
+  claim shows(result, renumbering.update_text(before.clues[from], revision.moves))
+  claim result.contains(before.grid.entries[from].answer)
+
   clue = renumbering.update_text(before.clues[from], revision.moves)
   line(:clue(before.grid.entries[from]), clue)
 }
@@ -108,14 +111,22 @@ pub fn of_concerns(concerns: [Concern]) -> Text {
   text
 }
 
+// The line has all of the text, apart from any spaces at its end.
+spec fn shows(printed: Str, text: Str) -> Bool { printed.contains(escape(text).trim_end()) }
+
 fn line(place: Place, text: Str) -> Text {
+  claim shows(result, text)
+  claim if place is :clue(entry) { result.contains(entry.answer) }
+
   name = match place {
     :title => "Title"
     :notes => "Notes"
     :clue(entry) => "{entry.label} {entry.answer}"
   }
 
-  "  {name}: {escape(text)}".trim_end() + "\n"
+  escaped = escape(text)
+  shown = escaped.trim_end()
+  if shown.is_empty() { "  {name}:\n" } else { "  {name}: {shown}\n" }
 }
 
 fn describe(fault: Fault) -> Text {
