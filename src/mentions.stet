@@ -173,7 +173,7 @@ fn read_list(text: Str, first: Number) -> (List<Link>, Number) {
 
 // The number is part of a word, as in "2nd" or "3-letter", so it doesn't carry on a list.
 fn begins_word(text: Str, number: Number) -> Bool {
-  word = word_at(text, end_of_dashes(text, number.end)).lower_ascii()
+  word = word_at(text, skip_one(text, number.end, is_hyphen)).lower_ascii()
   word.get(0) is some(first)
     and not first.is_digit()
     and spelling_of(word) is none
@@ -214,6 +214,12 @@ fn skip_spaces(text: Str, start: Size) -> Size {
   start + unicode.split_prefix_where(text[start..], is_spacing).0.size
 }
 
+// Moves past the next character, if it's of this kind.
+fn skip_one(text: Str, start: Size, is_kind: fn(Char) -> Bool) -> Size {
+  (char, size) = text.bytes.decode_char(start) else return start
+  if is_kind(char) { start + size } else { start }
+}
+
 // Text that's pasted from a page layout has spaces of many widths, and marks that can't be seen.
 fn is_spacing(char: Char) -> Bool { char.is_space() or unicode.is_default_ignorable(char) }
 
@@ -223,7 +229,10 @@ fn is_dash(char: Char) -> Bool {
     or char is '\u{2053}' | '\u{207b}' | '\u{208b}' | '\u{2212}'
 }
 
-// What stands between a number and the next word. An en dash counts as a hyphen.
+// An en dash is often typed for one.
+fn is_hyphen(char: Char) -> Bool { char is '-' | '\u{2010}' | '\u{2011}' | '\u{2013}' }
+
+// What stands between a number and the next word.
 type Gap =
   | empty
   | spaces
@@ -240,11 +249,7 @@ fn read_gap(text: Str, edit at: Size) -> Gap {
   visible = gap.char_list().filter(char => not unicode.is_default_ignorable(char))
   match visible.filter(is_dash) {
     [] => if gap.is_empty() { :empty } else { :spaces }
-    ['-' | '\u{2010}' | '\u{2011}' | '\u{2013}'] => if is_dash(visible[0]) {
-      :hyphen
-    } else {
-      :spaced_hyphen
-    }
+    [dash] if is_hyphen(dash) => if visible[0] == dash { :hyphen } else { :spaced_hyphen }
     else => :other_dash
   }
 }
@@ -300,12 +305,8 @@ fn read_mention(
 
 // The first number in "17- but not 23-Across" has a dash that waits for a direction further on.
 fn has_loose_dash(text: Str, number: Number) -> Bool {
-  end = end_of_dashes(text, number.end)
+  end = skip_one(text, number.end, is_dash)
   end > number.end and word_at(text, end).is_empty()
-}
-
-fn end_of_dashes(text: Str, start: Size) -> Size {
-  start + unicode.split_prefix_where(text[start..], is_dash).0.size
 }
 
 // Returns where the last "across" or "down" begins, or 0 if there's none.

@@ -63,6 +63,11 @@ test "a long dash may be a pause, so it never makes a mention certain" {
   expect found("See 12—a pun") == "12~" and found("It's 12—a dozen") == ""
 }
 
+test "a long dash doesn't join a number to the next word" {
+  expect found(each("See 12, 13—both puns", "See 12, 13--both puns")) == "12~ 13~"
+  expect found("17--but not 23-Across") == "17~ 23A"
+}
+
 test "a number whose dash waits for a later direction isn't missed" {
   expect found(each("17- but not 23-Across", "17- vs. 23-Across", "17-; 23-Across")) == "17~ 23A"
   expect found(each("2- or 3-pointer", "Across a 2- or 3-", "3-pointer, down low")) == ""
