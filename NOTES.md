@@ -1,14 +1,24 @@
 # Notes
 
 ## Open questions about the spec
+- **Should every number that might be a mention be flagged?** SPEC.md says that every cross-reference
+  is current or flagged, but only the forms in README.md are seen. These go stale with no flag, in a
+  puzzle that's called finished: `With 12, a phrase`, `See also 12`, `See #12`, `12 A`, `12 (Across)`,
+  `<i>12</i>-Across`, `Across 12`, `Twelve Across`, and the 12 in `Neither 12 nor 14 Across`. So does
+  the 12 in `See 12, 5 Down` if it means an Across answer. Flagging every number whose answer has
+  moved would catch all that are in digits, but would also flag clues such as `Apollo 13`.
+- **Should words that look just like a mention be renumbered?** They are, as in `2 Down, 1 To Go`, and
+  the change is listed. If the grid has no such answer, the puzzle isn't finished until they're
+  reworded. The alternative is a way to mark a number as ordinary text.
 - **Which file format?** SPEC.md names none. Its description fits Across Lite's `.puz`, so that's
   what the program reads and writes.
 - **When is a repeated answer unambiguous?** An answer that either grid has twice keeps its clue
   only if it lies in the very same squares of a grid of the same size. Nothing is matched by
   nearness or by elimination.
 - **What's a finished file?** One in which every answer has a clue and no cross-reference is flagged
-  or points at nothing. An unfinished puzzle is still written, with empty clues, so that work on it
-  can go on. The exit code says which it is.
+  or points at nothing. One that might be ordinary words, such as `See 99` or `99A`, may point at
+  nothing. An unfinished puzzle is still written, with empty clues, so that work on it can go on.
+  The exit code says which it is.
 - **How many letters may rebuses hold?** SPEC.md sets no limit, but a small file can repeat one long
   rebus until it fills the memory. So a grid holds at most 1,000,000 letters in all, which is 15 in
   every square of the largest. One with more is refused, whether it's read, typed or made by `--set`.
@@ -24,11 +34,13 @@
    several letters. A damaged file is refused, by every command, wherever the format can show the
    damage. It can't show these:
    - A file that's cut just before its rebuses or its circles, which then reads as one without them.
+     So does one that's all zeros from there on.
    - A wrong version, which no checksum covers. It can garble text outside ASCII.
    - Wrong notes in a file from before version 1.3, whose checksums leave them out.
    - Changes to several bytes that leave the 16-bit checksums as they were. Moving the boundary
-     between two clues is one.
-   - A name of the circles' section that has more than one wrong byte.
+     between two clues is one, and so are zeros over both the body and the checksum of a section.
+   - More than one wrong byte in the name of the circles' section, or a wrong byte in each of the
+     rebuses' two names, if the names are still printable.
 
 ## Other rules
 - An answer is a run of two or more white squares. Symmetry and unchecked squares aren't judged.
@@ -38,13 +50,15 @@
   letters become capitals. The letter that's saved for apps without rebuses is the first one.
 - `--set` replaces a whole square, so a circle has to be given again. It applies after `--grid`.
 - `--boxes` draws a column at most 80 characters wide. A longer rebus pushes out its own line.
+- A clue is blank if it has only spaces, control characters and others that can't be seen.
 - A clue that's set aside is printed and stays in the original. The revised file doesn't hold it.
 - A revision starts unsolved: it leaves out a solver's letters, marks and timer, and any section that
-  the program doesn't know. `clue` keeps them.
+  the program doesn't know. `clue` keeps them. Neither keeps any bytes before the file's header.
 - Locked and diagramless files are refused, and so is one with more or fewer clues than answers.
 - A file is damaged if it lists rebuses and has no GRBS section to place them. So is one that has no
-  GEXT, but has a section of the grid's size whose name is one byte from that. `--ignore-checksums`
-  doesn't read either.
+  GEXT, but has a section of the grid's size whose name is one byte from that, and one with
+  a section whose name isn't printable ASCII. `--ignore-checksums` reads none of these.
 - A file is written as version 1.3 in Windows-1252, or as 2.0 in UTF-8 if its text needs that.
+- Typed text has to be UTF-8, whether it's in a file or given to `clue`.
 - `build` drops the spaces around each clue. `print` shows control characters as `\u{1b}` and the
   like, which `build` reads back.

@@ -52,6 +52,7 @@ For a larger change, edit the grid as text. It may change its size.
 | 1 | The work was done and saved, but some clues need attention. |
 | 2 | The command was refused or failed. |
 | 3 | The work was done, but its output couldn't be printed. |
+| 141 | The work was done, but the pipe that it was printing to was closed, as by `head`. |
 
 ## A puzzle as text
 
@@ -71,10 +72,12 @@ These are followed in clues, the title and the notes.
 | Written like | In a revision |
 |-|-|
 | `12 Across`, `3-down`, `5-Downs`, `17-, 23- and 45-Across`, `See 17 and 23 Across` | It gets its target's new number and direction. It's flagged if the target has no match, or has turned while the rest of its list hasn't. |
-| `3D`, `12ac`, `2 down`, `See 12`, `12 Across and Down`, the 13 in `Apollo 13 and 5 Across` | It might be ordinary words, so its number is never changed. It's flagged if it would be out of date. |
-| Anything else, such as `Twelve Across`, `Across 12` or a bare `12` | It isn't seen as a mention. |
+| `3D`, `12ac`, `2 down`, `Route 66 across the U.S.`, `12—Across`, `See 12`, `12 Across and Down`, the 13 in `Apollo 13 and 5 Across` | It might be ordinary words, so its number is never changed. It's flagged if it would be out of date. |
+| Anything else, such as `Twelve Across`, `Across 12`, `12 (Across)`, `See also 12` or a bare `12` | It isn't seen as a mention, so it can go out of date with no flag. Check these yourself. |
 
 A flag is written into the text, as in `[12?] Across`, and stays until you rewrite that clue.
+Words that look just like the first kind, such as the title `2 Down, 1 To Go`, are renumbered too, so
+read the list of changed mentions.
 
 ## What's proved, and what's tested
 
@@ -84,8 +87,8 @@ These are proved for every input. The proofs cover runs that finish, and don't r
 |-|-|
 | A grid's answers are exactly its runs of two or more white squares, spelled out and numbered in reading order. A puzzle has one clue, which may be blank, for each. | Reading the squares from a file or from text, and `build` putting each typed clue at its number. |
 | A revision keeps a clue exactly when its answer is unchanged, and either each grid has that answer once or it's in the same place in a grid of the same size. No clue reaches a different answer, and none overwrites another. The author and the copyright stay as they are. | Making the new grid from `--grid` and `--set`. |
-| In a kept clue, the title and the notes, each mention that's found is written back with its target's current number, or with a flag. No flag is cleared, and the text around the mentions isn't changed. | Which words are found as mentions, and which of those are of the first kind above. The word that's written when Across turns to Down. That the next revision finds the same mentions and flags again. |
-| Unless it fails with 2 or 3, `revise` prints a line for every written clue that it sets aside. | How that line is worded, the reason under it, the count of kept clues, and the list of changed mentions. |
+| In a kept clue, the title and the notes, each mention that's found and names an answer is written back with that answer's current number, or with a flag. No flag is cleared, and the text around the mentions isn't changed. | Which words are found as mentions, and which of those are of the first kind above. The word that's written when Across turns to Down. That the next revision finds the same mentions and flags again. |
+| When it exits with 0 or 1, `revise` has printed every written clue that it set aside, whole and with its answer. | How line breaks and control characters are shown, the old number and the reason that go with it, the count of kept clues, and the list of changed mentions. |
 | A puzzle is called finished, with exit code 0, exactly when no clue is blank and no mention found in a clue, the title or the notes is flagged or, if it's of the first kind, points at nothing. Otherwise each such text is listed. The puzzle that's judged is the one that was passed on to be saved. | What counts as blank, and the reasons that are given. |
 | No command ignores checksums unless it's asked to, and none succeeds or encodes a file to save once the reader has refused its input. | That the reader notices damage. It's tried on every wrong byte and every cut of a small file. NOTES.md lists what the format can't show. |
 | `revise` overwrites a file only with `--replace`, and only after the system has said that it isn't the original. | That links and other names for the original are recognized. A file that another program swaps in after that check isn't covered. |
