@@ -380,6 +380,11 @@ fn spelling_of(word: Str) -> (Spelling, Direction)? {
 }
 
 fn read_ending(text: Str, number_end: Size, follows_see: Bool) -> Ending? {
+  claim if result is some(ending) {
+    number_end <= ending.start <= ending.end <= text.size
+      and is_spelled(ending.direction, text[ending.start..ending.end])
+  }
+
   var start = number_end
   gap = read_gap(text, edit start)
   word = word_at(text, start)
