@@ -10,6 +10,8 @@
 - **Should words that look just like a mention be renumbered?** They are, as in `2 Down, 1 To Go`, and
   the change is listed. If the grid has no such answer, the puzzle isn't finished until they're
   reworded. The alternative is a way to mark a number as ordinary text.
+- **Should a new letter keep its square's circle?** `--set r2c6=E` on a circled square removes the
+  circle, and the report doesn't say so. The alternative is to keep it, or to list lost circles.
 - **Which file format?** SPEC.md names none. Its description fits Across Lite's `.puz`, so that's
   what the program reads and writes.
 - **When is a repeated answer unambiguous?** An answer that either grid has twice keeps its clue
