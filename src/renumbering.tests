@@ -179,3 +179,8 @@ test "a number isn't changed if it may belong to the words before a list" {
   joiner = each(" and ", ", and ", " - and ", " – or ", "—and ", "/")
   expect with_47_moved("{lead}47{joiner}1-Across").contains("47")
 }
+
+test "a number that only might share a list's direction doesn't go stale in the other one" {
+  expect updated("See 2, 1 Down") == "See [2?], 1 Down"
+  expect updated("Apollo 2 and 1 Down") == "Apollo [2?] and 1 Down"
+}
