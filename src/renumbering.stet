@@ -33,11 +33,15 @@ fn update(mention: Mention, moves: Moves) -> Mention {
   // A number that isn't flagged is the current one of every answer that it used to name.
   claim every at, was in mention.members {
     every direction: Direction {
-      if result.members[at].standing is not :flagged and may_name(mention, direction) {
+      if result.members[at].standing is not :flagged and may_name(mention, at, direction) {
         if moves.get(Label { number: was.number, direction }) is some(now) {
           now == Label {
             number: result.members[at].number,
-            direction: result.direction else direction,
+            direction: if result.direction == mention.direction {
+              direction
+            } else {
+              direction.opposite()
+            },
           }
         }
       }
@@ -68,7 +72,7 @@ fn update(mention: Mention, moves: Moves) -> Mention {
     if was.standing is :doubtful and result.members[at] != was {
       result.members[at].standing is :flagged and Direction.all.any(direction => {
         label = Label { number: was.number, direction }
-        may_name(mention, direction) and moves.get(label) is some(now) and now != label
+        may_name(mention, at, direction) and moves.get(label) is some(now) and now != label
       })
     }
   }
@@ -104,8 +108,11 @@ fn update(mention: Mention, moves: Moves) -> Mention {
   Mention { members, direction: now, word }
 }
 
-spec fn may_name(mention: Mention, direction: Direction) -> Bool {
-  mention.direction is none or mention.direction == direction
+// A number may mean either direction, unless it's certain or has a direction of its own.
+spec fn may_name(mention: Mention, at: Int, direction: Direction) -> Bool {
+  mention.direction is none
+    or mention.direction == direction
+    or (0 <= at < mention.members.size - 1 and mention.members[at].standing is not :certain)
 }
 
 // A list has one word for its direction, so that can change only if it suits every number.
