@@ -104,7 +104,17 @@ fn update(mention: Mention, moves: Moves) -> Mention {
     word = mentions.opposite_word(word) else panic("a mention's direction is read from its word")
   }
 
-  members = mention.members.map(member => update_member(member, direction, now, moves))
+  members = List.filled_by(mention.members.size, at => {
+    member = mention.members[at]
+
+    // The 3 in "See 3, 4 Down" may be an Across answer.
+    if member.standing is :doubtful and at + 1 < mention.members.size {
+      update_undirected(member, moves)
+    } else {
+      update_member(member, direction, now, moves)
+    }
+  })
+
   Mention { members, direction: now, word }
 }
 

@@ -184,3 +184,10 @@ test "a number that only might share a list's direction doesn't go stale in the 
   expect updated("See 2, 1 Down") == "See [2?], 1 Down"
   expect updated("Apollo 2 and 1 Down") == "Apollo [2?] and 1 Down"
 }
+
+test "a number that has a direction is judged in that one alone" {
+  text = each("2D", "2 down", "See 1, 2D")
+  expect updated(text) == text
+  expect updated("See 3 and 1 Across") == "See 2 and 1 Across"
+  expect updated("2 and 1 down") == "[2?] and 1 down"
+}
