@@ -353,3 +353,49 @@ test "a reader that goes away ends the tool with 141" with scenarios {
     expect process.wait_for_exit(1m) == 141
   })
 }
+
+// Builds c.puz from this text, and writes a grid that has the same answers under other numbers.
+fn build_for_moving(text: Str) {
+  write_file("c.txt", text)
+  write_file("moved.txt", "ON#CAT#\n#(E)#A#O#\n#T#BO[WEL]S\n")
+  expect run_command("build c.txt -o c.puz") == CommandResult { stdout: finished }
+}
+
+test "revise flags and lists bare numbers whose answers have moved" with scenarios {
+  with_puzzle(() => {
+    build_for_moving(
+      "Title: Apollo 3\nNotes: Start at 3-Acr.\nGrid:\nCAT#ON\nA#O##(E)\nBO[WEL]S#T\n"
+        + "Across:\n1. With 3, a phrase\n3. See also 5\n5. See 3, 4 Down\n"
+        + "Down:\n1. 2's ride (3)\n2. Neither 1 nor 4 Down\n4. Catch-22\n"
+    )
+    expect run_command("revise c.puz --grid moved.txt -o b.puz") == CommandResult {
+      exit_code: 1,
+      stdout: """
+        Kept 6 of 6 clues.
+
+        Mentions changed:
+          Title: Apollo [3?]
+          Notes: Start at [3?]-Acr.
+          3 Across CAT: With [3?], a phrase
+          3 Down CAB: [2?]'s ride (3)
+          4 Down TOWEL: Neither [1?] nor 2 Down
+          5 Across BOWELS: See [3?], 2 Down
+
+        Needs attention:
+          Title: Apollo [3?]
+            [3?] is flagged, so check what it should point to
+          Notes: Start at [3?]-Acr.
+            [3?] is flagged, so check what it should point to
+          3 Across CAT: With [3?], a phrase
+            [3?] is flagged, so check what it should point to
+          3 Down CAB: [2?]'s ride (3)
+            [2?] is flagged, so check what it should point to
+          4 Down TOWEL: Neither [1?] nor 2 Down
+            [1?] is flagged, so check what it should point to
+          5 Across BOWELS: See [3?], 2 Down
+            [3?], 2 Down is flagged, so check what it should point to
+
+        """,
+    }
+  })
+}
