@@ -191,3 +191,43 @@ test "a number that has a direction is judged in that one alone" {
   expect updated("See 3 and 1 Across") == "See 2 and 1 Across"
   expect updated("2 and 1 down") == "[2?] and 1 down"
 }
+
+test "whatever surrounds a number that stands apart, it's current or flagged" (
+  lead: List<Token>,
+  rest: List<Token>,
+) {
+  number =
+    each(" ", "#", "-", "(", "[", "<i>", "No.") + "47" + each(" ", "'s", "-", ", ", ". ", "?")
+  expect_current_or_flagged(clue_of(lead) + number + clue_of(rest))
+}
+
+test "no mark beside a number hides it, unless it makes a price or a percentage" {
+  for mark in chars_with(each("P", "Sm", "Sk", "So", "White_Space", "Cc", "Cf")) {
+    expect with_47_moved("x{mark}47") == "x{mark}[47?]"
+    if mark != '%' { expect with_47_moved("47{mark}x") == "[47?]{mark}x" }
+  }
+}
+
+// What a revision may do to a label. An unused one named no answer in the old grid.
+type Fate = unused | kept | renumbered | turned | unmatched
+
+test "a bare number is flagged exactly when either of its answers is disturbed" {
+  fates = [(across(47), each(Fate.all)), (down(47), each(Fate.all))]
+  var moves = Moves()
+  for (label, fate) in fates {
+    match fate {
+      :unused => {}
+      :kept => moves[label] = label
+      :renumbered => moves[label] = Label { ..label, number: 58 }
+      :turned => moves[label] = Label { ..label, direction: label.direction.opposite() }
+      :unmatched => moves[label] = none
+    }
+  }
+
+  text = "47: with 47, see also 47; see #47; Across 47; 47 (Across); 47-Acr.; <i>47</i>-Across; "
+    + "47 A; Catch-47; 47's partner; 1, 47 and 47; 47-47; 47,47; (47) or 47"
+  is_current = fates.all(((_, fate)) => fate is :unused | :kept)
+  once = update_text(text, moves)
+  expect once == if is_current { text } else { text.replace("47", "[47?]") }
+  expect update_text(once, moves) == once
+}
