@@ -7,7 +7,7 @@ fn checked(clue: Str, about: About = About {}) -> Text {
 }
 
 test "a puzzle with every clue and no broken mention is finished" {
-  expect checked(each("Article", "Not 1-Across", "3D word", "9 down, 1 to go"))
+  expect checked(each("Article", "Not 1-Across", "3D word", "9 down, 1 to go", "Apollo 13"))
     .starts_with("Finished")
 }
 

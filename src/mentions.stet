@@ -1,11 +1,12 @@
-// Finds the cross-references in a clue, such as "12 Across" or "17-, 23- and 45-Down".
+// Finds the cross-references in a clue, such as "12 Across" or "17-, 23- and 45-Down", and the bare
+// numbers that might be ones.
 import unicode
 import ./grid { Direction }
 
 pub type Piece = words(Text) | mention(Mention)
 
 // One or more numbers that share a direction. `word` is the direction as it was typed. There's no
-// one direction in "See 12" or "12 Across and Down".
+// one direction in "See 12", "Apollo 13" or "12 Across and Down".
 pub data Mention { members: List<Member>, direction: Direction?, word: Text }
 
 // `gap` is the text between this number and the next one, or the direction.
@@ -75,7 +76,8 @@ pub fn parse(text: Str) -> List<Piece> {
   }
 
   last_direction = last_direction_at(text)
-  var pieces = List<Piece>(), done = 0, at = 0
+  unsheltered = unsheltered_starts(text)
+  var pieces = List<Piece>(), done = 0, at = 0, list_end = 0
   while at < text.size {
     invariant 0 <= done <= at and done <= text.size and written(pieces) == text.bytes[..done]
 
@@ -84,14 +86,23 @@ pub fn parse(text: Str) -> List<Piece> {
       continue
     }
 
-    (links, last) = read_list(text, first)
-    if read_mention(text, links, last, last.end < last_direction) is some((mention, end)) {
+    // A list is read just once. If it makes no mention, its numbers are bare, and each stands
+    // alone.
+    var found: (Mention, Size)? = none
+    if at >= list_end {
+      (links, last) = read_list(text, first)
+      list_end = last.end
+      found = read_mention(text, links, last, last.end < last_direction)
+    }
+
+    if found is none and unsheltered.has(at) { found = (bare_mention(first), first.end) }
+    if found is some((mention, end)) {
       pieces.push(:words(text[done..at]))
       pieces.push(:mention(mention))
       done = end
     }
 
-    at = max(done, last.end)
+    at = max(done, first.end)
   }
 
   pieces.push(:words(text[done..]))
@@ -125,6 +136,8 @@ spec fn is_list_in(text: Str, links: [Link], last: Number) -> Bool {
   }
 }
 
+const digits = ascii_set("0123456789")
+
 fn number_at(text: Str, start: Size) -> Number? {
   claim if result is some(number) { number.start == start and is_in(text, number) }
 
@@ -133,7 +146,7 @@ fn number_at(text: Str, start: Size) -> Number? {
   if text.get(digits_start) is not some('1'..='9') { return none }
   if not is_flagged and continues_token(text[..start]) { return none }
 
-  end = text.skip(digits_start, ascii_set("0123456789"))
+  end = text.skip(digits_start, digits)
   if text[end..].bytes is ['.' | ':', '0'..='9', ..] { return none }
   value = try text[digits_start..end].to_int()
   proof one_decimal(text.bytes[digits_start..end])
@@ -155,6 +168,83 @@ fn continues_token(before: Str) -> Bool {
 }
 
 fn is_currency_sign(char: Char) -> Bool { unicode.category(char) is :currency_symbol }
+
+fn bare_mention(number: Number) -> Mention {
+  Mention { members: [member(number, is_certain: false, gap: "")], direction: none, word: "" }
+}
+
+// Returns where each run of digits starts, unless what's around it shows that it names no answer.
+// This is asked only of bare numbers, so the 50 in "See 50%" is a mention all the same.
+fn unsheltered_starts(text: Str) -> Set<Size> {
+  body = without_length(text)
+  var starts = Set<Size>(), at = 0
+  while at < body.size {
+    if not body[at].is_digit() {
+      at += 1
+      continue
+    }
+
+    groups = digit_groups(body, at)
+    is_thousands = are_thousands(groups)
+    for group in groups {
+      end = at + group.size
+      if not (is_thousands or shelters_next(body[..at]) or shelters_previous(body[end..])) {
+        starts.add(at)
+      }
+
+      at = end + 1
+    }
+  }
+
+  starts
+}
+
+// Leaves off the answer's length, such as (5), (3,4) or (4-2), if the text ends with one.
+fn without_length(text: Str) -> Str {
+  (trimmed, _) = unicode.split_suffix_where(text, is_spacing)
+  unclosed = trimmed.strip_suffix(")") else return text
+  (rest, _) = unicode.split_suffix_where(
+    unclosed,
+    char => char.is_digit() or char == ',' or is_hyphen(char) or is_spacing(char),
+  )
+  rest.strip_suffix("(") else text
+}
+
+// Returns the digits that start here, and any more that follow after just a comma.
+fn digit_groups(text: Str, start: Size) -> List<Str> {
+  var end = text.skip(start, digits)
+  while text[end..].bytes is [',', '0'..='9', ..] { end = text.skip(end + 1, digits) }
+  text[start..end].split(',').list()
+}
+
+// They are in 20,000, but not in 3,4 or 98,99,100.
+fn are_thousands(groups: [Str]) -> Bool {
+  groups.size > 1 and groups[0].size <= 3 and groups[1..].all(group => group.size == 3)
+}
+
+// Says whether digits after this text end a word or a decimal, as in é2 or $.50, but not in No.5.
+fn shelters_next(before: Str) -> Bool {
+  if before.strip_suffix(".") is some(rest) {
+    char = last_char(rest) else return true
+    return char.is_space() or char == '(' or is_currency_sign(char)
+  }
+
+  last_char(before) is some(char) and is_visible_letter(char)
+}
+
+// Says whether digits before this text begin a word, a price or a percentage: 3rd, 50¢ or 50%.
+fn shelters_previous(after: Str) -> Bool {
+  (char, _) = after.bytes.decode_char(0) else return false
+  is_visible_letter(char) or is_currency_sign(char) or char == '%'
+}
+
+// An accent that's stored after its letter is passed over.
+fn last_char(text: Str) -> Char? {
+  (rest, _) = unicode.split_suffix_where(text, char => unicode.category(char) is :nonspacing_mark)
+  rest.last_bytes(4).char_list().last()
+}
+
+fn is_visible_letter(char: Char) -> Bool { unicode.is_letter(char) and not is_spacing(char) }
 
 // Returns the last number of the list that `first` begins, and those that lead up to it.
 fn read_list(text: Str, first: Number) -> (List<Link>, Number) {
@@ -437,7 +527,7 @@ const max_word_bytes = 16
 fn word_at(text: Str, start: Size) -> Str {
   unicode.split_prefix_where(
     text[start..].first_bytes(max_word_bytes),
-    char => (unicode.is_letter(char) or char.is_digit()) and not is_spacing(char),
+    char => is_visible_letter(char) or char.is_digit(),
   ).0
 }
 

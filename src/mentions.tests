@@ -43,7 +43,8 @@ test "a list shares its direction" {
 }
 
 test "what might be ordinary words is doubtful" {
-  expect found(each("3D movie", "3-D", "3dn", "3 down, 1 to go", "3 downs")) == "3D~"
+  expect found(each("3D movie", "3-D", "3dn", "3 downs")) == "3D~"
+  expect found("3 down, 1 to go") == "3D~ 1~"
   expect found(each("At 13, 5 Across won", "Apollo 13 and 5 Across", "Catch-13 or 5-Across"))
     == "13A~ 5A"
   expect found(each("1 through 5 Down", "1-5 Down")) == "1D~ 5D"
@@ -60,7 +61,7 @@ test "a small across is certain where it can't lead on to more words" {
 
 test "a long dash may be a pause, so it never makes a mention certain" {
   expect found(each("12—Down", "12--Down", "Age 12 — Down Under")) == "12D~"
-  expect found("See 12—a pun") == "12~" and found("It's 12—a dozen") == ""
+  expect found("See 12—a pun") == "12~" and found("It's 12—a dozen") == "12~"
 }
 
 test "a long dash doesn't join a number to the next word" {
@@ -70,18 +71,23 @@ test "a long dash doesn't join a number to the next word" {
 
 test "a number whose dash waits for a later direction isn't missed" {
   expect found(each("17- but not 23-Across", "17- vs. 23-Across", "17-; 23-Across")) == "17~ 23A"
-  expect found(each("2- or 3-pointer", "Across a 2- or 3-", "3-pointer, down low")) == ""
+  expect found(each("2- or 3-pointer", "Across a 2- or 3-")) == "2~ 3~"
+  expect found("3-pointer, down low") == "3~"
+  expect found("2- or 3% of 1-Across") == "2~ 3~ 1A" and found("Across a 2- or 3%") == "2~"
+}
+
+test "a bare number is doubtful, and has no direction" {
+  expect found("10 Downing Street") == "10~" and found("1 2") == "1~ 2~"
+  expect found(each("Is 12 a prime?", "[12] Down")) == "12~"
 }
 
 test "other numbers aren't mentions" {
-  expect found(each("10 Downing Street", "U2 down", "$5 Down", "2.5 across", "Is 12 a prime?"))
-    == ""
-  expect found(each("Pets (3,4)", "1,000 Down", "99999999999999999999 Down", "[12] Down", "1 2"))
-    == ""
+  expect found(each("U2 down", "$5 Down", "2.5 across")) == ""
+  expect found(each("Pets (3,4)", "1,000 Down", "99999999999999999999 Down")) == ""
 }
 
 test "a longer word that begins like a direction isn't one" {
-  expect found("12 {each("Down", "Acrosses")}{each("x", "é", "𐐀").repeat(each(1, 2, 20))}") == ""
+  expect found("12 {each("Down", "Acrosses")}{each("x", "é", "𐐀").repeat(each(1, 2, 20))}") == "12~"
 }
 
 test "a flag is found wherever it is" {

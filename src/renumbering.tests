@@ -60,13 +60,22 @@ data Target { number: Number, direction: Direction }
 
 fn Target.label(self) -> Label { Label { number: @number, direction: @direction } }
 
-// Each number that's mentioned, with its direction and whether it's flagged.
-fn numbers(pieces: [mentions.Piece]) -> List<(Int, Direction?, Bool)> {
-  var found = List<(Int, Direction?, Bool)>()
-  for piece in pieces {
+// Each number that's mentioned and wanted, with where it starts, its direction and whether it's
+// flagged.
+fn numbers(
+  pieces: [Piece],
+  is_wanted: fn(Int, Mention, Member) -> Bool,
+) -> List<(Int, Int, Direction?, Bool)> {
+  var found = List<(Int, Int, Direction?, Bool)>()
+  for at, piece in pieces {
     :mention(mention) = piece else continue
+    var start = mentions.format(pieces[..at]).size
     for member in mention.members {
-      found.push((member.number, mention.direction, member.standing is :flagged))
+      if is_wanted(start, mention, member) {
+        found.push((start, member.number, mention.direction, member.standing is :flagged))
+      }
+
+      start += Mention { members: [member], direction: none, word: "" }.format().size
     }
   }
 
@@ -85,7 +94,24 @@ test "updated text reads back as the updated mentions" (
     if edit piece is :mention(mention) { mention = update(mention, moves) }
   }
 
-  expect numbers(mentions.parse(update_text(text, moves))) == numbers(pieces)
+  expected = numbers(pieces, (_, _, _) => true)
+  read_back = numbers(mentions.parse(update_text(text, moves)), (start, mention, member) => {
+    expected.any(number => number.0 == start) or not is_listed_with_flag(mention, member)
+  })
+
+  expect read_back == expected
+}
+
+// A flag makes a mention of its whole list, even of a number that was left alone until then.
+fn is_listed_with_flag(mention: Mention, member: Member) -> Bool {
+  mention.direction is none
+    and member.standing is :doubtful
+    and mention.members.any(other => other.standing is :flagged)
+}
+
+test "a number that's listed with a flag is a mention in the next revision" {
+  expect updated("é3, 3") == "é3, [3?]" and updated("é3, [3?]") == "é[3?], [3?]"
+  expect updated("2 or 3%") == "[2?] or 3%" and updated("[2?] or 3%") == "[2?] or [3?]%"
 }
 
 // This reads the text as a solver would, with no help from `mentions.parse`. No token has a digit
@@ -141,7 +167,7 @@ test "no space, dash or invisible character hides a mention" {
 test "a number that follows a mention doesn't hide it" {
   expect updated("See 2, 3rd word") == "See [2?], 3rd word"
   expect updated("2- and 4th part of 1-Across") == "[2?]- and 4th part of 1-Across"
-  expect updated("2- and 3-letter start of 1-Across") == "[2?]- and 3-letter start of 1-Across"
+  expect updated("2- and 3-letter start of 1-Across") == "[2?]- and [3?]-letter start of 1-Across"
 }
 
 test "whatever follows, a pointer or a suspended hyphen is current or flagged" (next: List<Token>) {
@@ -230,4 +256,42 @@ test "a bare number is flagged exactly when either of its answers is disturbed" 
   once = update_text(text, moves)
   expect once == if is_current { text } else { text.replace("47", "[47?]") }
   expect update_text(once, moves) == once
+}
+
+test "a bare number in a word, an amount or an answer's length is left alone" {
+  text = each(
+    "U47, 47th, é47, 47é, e\u{301}47, 47and 1, 1 to47, 047",
+    "$47, 47¢, 47€, $.47, 47%, 1 or 47%, $47,470.47",
+    ".47, 47.47, Colt .47 (.47), 47:47",
+    "47,000, 47,470,470 and 1,047",
+    "Pets (47)",
+    "Pets(47,47)  ",
+    "Pets ( 47-47, 47\u{2011}1 )\u{a0}",
+  )
+  expect with_47_moved(text) == text
+  expect with_47_moved("With 47; {text}") == "With [47?]; {text}"
+}
+
+test "a number that only comes close to one of those is flagged" {
+  text = each(
+    "U-47, 47's, l'47, 47-letter, 47 th",
+    "$1-47, $ 47, 47 %, %47, 47-50%",
+    "No.47, ...47, 1. 47, 47. 1, 1: 47, 47: 1",
+    "47,00; 47,0000; 47, 000; 1,47; 47,000,1; 1,47,100; 1,000,47",
+    "Pets (47).",
+    "Pets (47) (4)",
+    "Pets (47 words)",
+    "Pets (47/1)",
+    "Pets [47]",
+    "Pets 47)",
+    "Pets (47",
+  )
+  expect with_47_moved(text) == text.replace("47", "[47?]")
+}
+
+test "every group of thousands is left alone, unless it's part of a mention" {
+  var moves = Moves()
+  moves[across(470)] = none
+  expect update_text("470,470,470; 1,470; 1000,470", moves) == "470,470,470; 1,470; 1000,[470?]"
+  expect update_text("See 470,000,470; see 1, 470%", moves) == "See [470?],000,470; see 1, [470?]%"
 }

@@ -5,7 +5,7 @@ import ./samples { Sketch, grid_of }
 
 // Works out the report from the two puzzles alone. Every third clue is blank, and the rest differ.
 fn compare_with_model(old_grid: Grid, new_grid: Grid) {
-  clues = List.filled_by(old_grid.entries.size, at => if at % 3 == 2 { " " } else { "Clue #{at}" })
+  clues = List.filled_by(old_grid.entries.size, at => if at % 3 == 2 { " " } else { "Clue N{at}" })
   before = Puzzle(About {}, old_grid, clues)
   revised = revising.revise(before, new_grid)
 
@@ -49,4 +49,10 @@ test "a clue that's set aside is shown whole, on one line" {
   before = Puzzle(About {}, grid_of("AT"), [clue])
   expect of_revision(before, revising.revise(before, grid_of("ON")))
     .contains(`  1 Across AT: A\nB\u{1b}: ` + "long ".repeat(1000) + "end\n")
+}
+
+test "a clue that's set aside has its bare numbers flagged" {
+  before = Puzzle(About {}, grid_of("AT#ON"), ["With 2, a pair (2)", ""])
+  expect of_revision(before, revising.revise(before, grid_of("ON")))
+    .contains("  1 Across AT: With [2?], a pair (2)\n")
 }

@@ -40,7 +40,7 @@ fn compare_with_model(before: Grid, after: Grid) {
   var clues = List<Text>(), expected = List.filled(after.entries.size, Text())
   for at, entry in before.entries {
     target = before.entries[(at + 1) % before.entries.size]
-    clues.push("Clue #{at}; not {target.label}")
+    clues.push("Clue N{at}; not {target.label}")
 
     found = model_match(entry, before, after) else continue
     mention = match model_match(target, before, after) {
@@ -49,7 +49,7 @@ fn compare_with_model(before: Grid, after: Grid) {
     }
 
     expected[after.entries.find(found) else panic("it came from there")] =
-      "Clue #{at}; not {mention}"
+      "Clue N{at}; not {mention}"
   }
 
   expect revise(Puzzle(About {}, before, clues), after).puzzle.clues == expected
@@ -67,7 +67,7 @@ test "so does a grid with a few squares changed" (before: Sketch, changes: [(u8,
 
 // Returns the entry that has the clue with this number, and what that clue mentions.
 fn find_clue(puzzle: Puzzle, number: Int) -> (Entry, Text)? {
-  prefix = "Clue #{number}; not "
+  prefix = "Clue N{number}; not "
   expect puzzle.clues.count(clue => clue.starts_with(prefix)) <= 1
   at = try puzzle.clues.find_where(clue => clue.starts_with(prefix))
   (puzzle.grid.entries[at], puzzle.clues[at].trim_prefix(prefix))
@@ -79,7 +79,7 @@ test "over many revisions, a clue keeps its answer, and a mention its target or 
 ) {
   first = start.grid()
   count = first.entries.size
-  clues = List.filled_by(count, at => "Clue #{at}; not {first.entries[(at + 1) % count].label}")
+  clues = List.filled_by(count, at => "Clue N{at}; not {first.entries[(at + 1) % count].label}")
   var sketch = copy start, puzzle = Puzzle(About {}, first, clues)
   for (square, tile) in changes {
     sketch.tiles[Int(square) % (start.width * start.height)] = tile

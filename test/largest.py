@@ -60,7 +60,7 @@ before = entries(rows)
 assert len(before) > 43_000
 
 # Each clue mentions the answer before it.
-clues = [f"Clue #{at}; not {before[at - 1][0]}" for at in range(len(before))]
+clues = [f"Clue N{at}; not {before[at - 1][0]}" for at in range(len(before))]
 with open("a.txt", "w") as file:
     print("Grid:", *rows, sep="\n", file=file)
     for direction in ("Across", "Down"):
@@ -71,7 +71,7 @@ with open("a.txt", "w") as file:
 
 run(0, "build", "a.txt", "-o", "a.puz")
 assert read_puz("a.puz") == (rows, clues)
-assert run(0, "print", "a.puz").count("Clue #") == len(clues)
+assert run(0, "print", "a.puz").count("Clue N") == len(clues)
 assert run(0, "print", "a.puz", "--boxes", "--grid").count("\n") == 3 * SIDE + 1
 
 # One more black square near the top shifts nearly every number. The answers that it cuts are gone,
@@ -85,7 +85,7 @@ for at, (_, start, answer) in enumerate(before):
     target = before[at - 1]
     if (start, answer) in labels:
         mention = labels.get(target[1:], "[{}?] {}".format(*target[0].split()))
-        expected.append(f"Clue #{at}; not {mention}")
+        expected.append(f"Clue N{at}; not {mention}")
     else:
         assert clues[at].split(";")[0] + ";" in report
 assert new_clues == expected and len(expected) == len(clues) - 2
@@ -98,7 +98,7 @@ assert sorted(line.split(": ")[1] for line in changes) == sorted(set(expected) -
 with open("other.txt", "w") as file:
     print("123", file=file)
 report = run(1, "revise", "a.puz", "--grid", "other.txt", "-o", "c.puz")
-assert re.findall(r"^  (.*): Clue #(\d+);", report, re.MULTILINE) == [
+assert re.findall(r"^  (.*): Clue N(\d+);", report, re.MULTILINE) == [
     (f"{label} {answer}", str(at)) for at, (label, _, answer) in enumerate(before)
 ]
 
@@ -130,10 +130,19 @@ drawing = run(0, "print", "diagonal.puz", "--boxes", "--grid")
 assert drawing.count("A" * 2000) == SIDE and len(drawing) < 20_000_000
 
 # A megabyte of near misses in one clue. Each takes many minutes if the search is quadratic.
-for part in ("1é", "1 ", "1-", "[1", "1, ", "a-", " "):
+for part in ("1é", "1 ", "1-", "[1", "1, ", "a-", " ", "1,", ",111", "(1", "\u0301", " .1"):
     with open("long.txt", "w", encoding="utf-8") as file:
         print("Grid:", "AT", "Across:", f"1. x{part * 500_000}; 1 Across", sep="\n", file=file)
     assert run(0, "build", "long.txt", "-o", "long.puz", "--replace").startswith("Finished")
+
+# A megabyte of bare numbers, of which only those in the answer's length are left alone.
+for part in ("1 ", "1,", "1-"):
+    numbers = part * 250_000
+    with open("bare.txt", "w") as file:
+        print("Grid:", "AT", "Across:", f"1. {numbers}({numbers})", sep="\n", file=file)
+    run(0, "build", "bare.txt", "-o", "bare.puz", "--replace")
+    report = run(1, "revise", "bare.puz", "--set", "r1c1=I", "-o", "d.puz", "--replace")
+    assert f"AT: {numbers.replace('1', '[1?]')}({numbers})\n" in report
 
 # A stray byte after megabytes of padding. This takes many minutes if reading it is quadratic.
 for padding in (b"\0", b"    \0\0\0\0\0"):
