@@ -399,3 +399,44 @@ test "revise flags and lists bare numbers whose answers have moved" with scenari
     }
   })
 }
+
+const circled = "Title: 3D Special\nGrid:\nCAT#ON\n(A)#O##(E)\nBO(WEL)S#T\n"
+  + "Across:\n1. U2's 3rd mouser (3)\n3. Not 4% off (1,1)\n5. Depths of 2,000 leagues (4-2)\n"
+  + "Down:\n1. Ride for $4 at 3:10 (3)\n2. Dryer, 2.5 feet long, for 003\n4. Trap for 5 (1, 2)\n"
+
+test "--set keeps the circle under a new letter" with scenarios {
+  with_puzzle(() => {
+    build_for_moving(circled)
+    changes = "--set r2c6=U --set 'r3c3=[WEL]' --set r2c1=# --set 'r1c1=(C)'"
+    expect run_command("revise c.puz {changes} -o b.puz") == CommandResult {
+      exit_code: 1,
+      stdout: """
+        Kept 4 of 6 clues.
+
+        Set aside, from these places in the old grid:
+          1 Down CAB: Ride for $4 at 3:10 (3)
+            this answer is no longer in the grid
+          4 Down NET: Trap for 5 (1, 2)
+            this answer is no longer in the grid
+
+        Needs attention:
+          4 Down NUT:
+            needs a clue
+
+        """,
+    }
+
+    expect run_command("print b.puz --grid")
+      == CommandResult { stdout: "(C)AT#ON\n##O##(U)\nBO(WEL)S#T\n" }
+  })
+}
+
+test "--set goes by the circles of --grid, and ordinary numbers stay as they are" with scenarios {
+  with_puzzle(() => {
+    build_for_moving(circled)
+    expect run_command("revise c.puz --grid moved.txt --set r2c2=E --set r2c6=O -o b.puz")
+      == CommandResult { stdout: "Kept 6 of 6 clues.\n\n" + finished }
+    expect run_command("print b.puz --grid")
+      == CommandResult { stdout: "ON#CAT#\n#(E)#A#O#\n#T#BO[WEL]S\n" }
+  })
+}
