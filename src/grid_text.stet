@@ -99,6 +99,18 @@ fn format_square(square: Square) -> Text {
 
 // Returns the grid with changes such as "r3c4=#" made in order. Rows and columns count from 1.
 pub fn with_changes(grid: Grid, changes: [Text]) -> Grid {
+  // A square loses its circle only if one of the changes makes it black.
+  claim if succeeds {
+    every at, square in grid.squares {
+      if square is :white(_, true) and result.squares[at] is not :white(_, true) {
+        any change in changes {
+          parse_change(change) is some((row, column, :black))
+            and at == (row - 1) * grid.width + column - 1
+        }
+      }
+    }
+  }
+
   var squares = copy grid.squares
   for change in changes {
     (row, column, square) = parse_change(change) else fail Mistake {

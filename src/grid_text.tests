@@ -1,4 +1,4 @@
-import ./samples { Sketch }
+import ./samples { Sketch, Tile }
 
 fn tidied(text: Str) -> Text {
   format(parse(lines_of(text))) catch e { "{e}" }
@@ -31,6 +31,27 @@ fn changed(changes: [Text]) -> Text {
 
 test "a change replaces one whole square" {
   expect changed(["r1c1=x", "R2C3=#", "r1c3=(one)", "r2c1=?", "r2c1=="]) == "XB(ONE)\n=E#\n"
+}
+
+test "a square has its last letters, and any circle that it was given since it was last black" (
+  sketch: Sketch,
+  drawn: List<(u8, Tile)>,
+) {
+  grid = sketch.grid()
+  steps = drawn.map(((at, tile)) => (Int(at) % grid.squares.size, tile.square()))
+  changes = steps.map(((at, square)) => {
+    "r{at / grid.width + 1}c{at % grid.width + 1}={format_square(square)}"
+  })
+
+  for at, square in with_changes(grid, changes).squares {
+    var history = steps.filter(step => step.0 == at).map(step => step.1)
+    history.insert(0, grid.squares[at])
+    since_black = history[(history.find_last_where(past => past is :black) else 0)..]
+    expect square == match history[history.size - 1] {
+      :black => Square.black
+      :white(letters, _) => :white(letters, since_black.any(past => past is :white(_, true)))
+    }
+  }
 }
 
 test "a wrong change is refused" {
