@@ -125,11 +125,20 @@ pub fn with_changes(grid: Grid, changes: [Text]) -> Grid {
       }
     }
 
-    squares[(row - 1) * grid.width + column - 1] = square
+    at = (row - 1) * grid.width + column - 1
+    squares[at] = keeping_circle(squares[at], square)
   }
 
   Grid(grid.width, grid.height, squares) catch e {
     fail Mistake { line: none, message: "adds too much, since {e}" }
+  }
+}
+
+fn keeping_circle(current: Square, typed: Square) -> Square {
+  if current is :white(_, true) and typed is :white(letters, _) {
+    :white(letters, true)
+  } else {
+    typed
   }
 }
 

@@ -29,8 +29,9 @@ fn changed(changes: [Text]) -> Text {
   format(with_changes(parse(lines_of("(A)BC\nDEF")), changes)) catch e { "{e}" }
 }
 
-test "a change replaces one whole square" {
-  expect changed(["r1c1=x", "R2C3=#", "r1c3=(one)", "r2c1=?", "r2c1=="]) == "XB(ONE)\n=E#\n"
+test "a change replaces one square, but keeps its circle unless it's made black" {
+  expect changed(["r1c1=x", "R2C3=#", "r1c3=(one)", "r2c1=?", "r2c1=="]) == "(X)B(ONE)\n=E#\n"
+  expect changed([each("r1c1=#", "r1c1=."), "r1c1=A"]) == "ABC\nDEF\n"
 }
 
 test "a square has its last letters, and any circle that it was given since it was last black" (
