@@ -9,8 +9,9 @@ pub type Piece = words(Text) | mention(Mention)
 // one direction in "See 12", "Apollo 13" or "12 Across and Down".
 pub data Mention { members: List<Member>, direction: Direction?, word: Text }
 
-// `gap` is the text between this number and the next one, or the direction.
-pub data Member { number: Int, standing: Standing, gap: Text }
+// `gap` is the text between this number and the next one, or the direction. A number is sheltered
+// if it's part of a word, an amount or an answer's length.
+pub data Member { number: Int, standing: Standing, is_sheltered: Bool, gap: Text }
 
 pub type Standing =
   | certain
@@ -76,7 +77,7 @@ pub fn parse(text: Str) -> List<Piece> {
   }
 
   last_direction = last_direction_at(text)
-  unsheltered = unsheltered_starts(text)
+  sheltered = sheltered_starts(text)
   var pieces = List<Piece>(), done = 0, at = 0, list_end = 0
   while at < text.size {
     invariant 0 <= done <= at and done <= text.size and written(pieces) == text.bytes[..done]
@@ -92,10 +93,14 @@ pub fn parse(text: Str) -> List<Piece> {
     if at >= list_end {
       (links, last) = read_list(text, first)
       list_end = last.end
-      found = read_mention(text, links, last, last.end < last_direction)
+      found = read_mention(text, links, last, sheltered, last.end < last_direction)
     }
 
-    if found is none and unsheltered.has(at) { found = (bare_mention(first), first.end) }
+    if found is none and not sheltered.has(at) {
+      bare = member(first, sheltered, is_certain: false, gap: "")
+      found = (Mention { members: [bare], direction: none, word: "" }, first.end)
+    }
+
     if found is some((mention, end)) {
       pieces.push(:words(text[done..at]))
       pieces.push(:mention(mention))
@@ -169,26 +174,22 @@ fn continues_token(before: Str) -> Bool {
 
 fn is_currency_sign(char: Char) -> Bool { unicode.category(char) is :currency_symbol }
 
-fn bare_mention(number: Number) -> Mention {
-  Mention { members: [member(number, is_certain: false, gap: "")], direction: none, word: "" }
-}
-
-// Returns where each run of digits starts, unless what's around it shows that it names no answer.
-// This is asked only of bare numbers, so the 50 in "See 50%" is a mention all the same.
-fn unsheltered_starts(text: Str) -> Set<Size> {
-  body = without_length(text)
+// Returns where the sheltered numbers start. Unlike those that `number_at` passes over, one of
+// these can still be made a mention by the words around it, as in "See 50%".
+fn sheltered_starts(text: Str) -> Set<Size> {
+  length_start = without_length(text).size
   var starts = Set<Size>(), at = 0
-  while at < body.size {
-    if not body[at].is_digit() {
+  while at < text.size {
+    if not text[at].is_digit() {
       at += 1
       continue
     }
 
-    groups = digit_groups(body, at)
-    is_thousands = are_thousands(groups)
+    groups = digit_groups(text, at)
+    are_all_sheltered = at >= length_start or are_thousands(groups)
     for group in groups {
       end = at + group.size
-      if not (is_thousands or shelters_next(body[..at]) or shelters_previous(body[end..])) {
+      if are_all_sheltered or shelters_next(text[..at]) or shelters_previous(text[end..]) {
         starts.add(at)
       }
 
@@ -353,6 +354,7 @@ fn read_mention(
   text: Str,
   links: [Link],
   last: Number,
+  sheltered: Set<Size>,
   has_later_direction: Bool,
 ) -> (Mention, Size)? {
   proved require is_list_in(text, links, last)
@@ -383,10 +385,10 @@ fn read_mention(
       and written_members(members) == text.bytes[start..start_in(links, last, at)]
 
     is_certain = ending.is_certain and shares_direction(links, at, lead)
-    members.push(member(link.number, is_certain, text[link.number.end..link.next_start]))
+    members.push(member(link.number, sheltered, is_certain, text[link.number.end..link.next_start]))
   }
 
-  members.push(member(last, ending.is_certain, text[last.end..ending.start]))
+  members.push(member(last, sheltered, ending.is_certain, text[last.end..ending.start]))
   (
     Mention { members, direction: ending.direction, word: text[ending.start..ending.end] },
     ending.end,
@@ -410,7 +412,7 @@ fn last_direction_at(text: Str) -> Size {
   0
 }
 
-fn member(number: Number, is_certain: Bool, gap: Str) -> Member {
+fn member(number: Number, sheltered: Set<Size>, is_certain: Bool, gap: Str) -> Member {
   standing: Standing = if number.is_flagged {
     :flagged
   } else if is_certain {
@@ -419,7 +421,7 @@ fn member(number: Number, is_certain: Bool, gap: Str) -> Member {
     :doubtful
   }
 
-  Member { number: number.value, standing, gap }
+  Member { number: number.value, standing, is_sheltered: sheltered.has(number.start), gap }
 }
 
 // The words after which a number begins a list. After others it may end a name, as in "Apollo 13".

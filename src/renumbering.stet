@@ -107,8 +107,8 @@ fn update(mention: Mention, moves: Moves) -> Mention {
   members = List.filled_by(mention.members.size, at => {
     member = mention.members[at]
 
-    // The 3 in "See 3, 4 Down" may be an Across answer.
-    if member.standing is :doubtful and at + 1 < mention.members.size {
+    // The 3 in "See 3, 4 Down" may be an Across answer, but not the one in "3,500 down".
+    if member.standing is :doubtful and not member.is_sheltered and at + 1 < mention.members.size {
       update_undirected(member, moves)
     } else {
       update_member(member, direction, now, moves)
@@ -118,11 +118,13 @@ fn update(mention: Mention, moves: Moves) -> Mention {
   Mention { members, direction: now, word }
 }
 
-// A number may mean either direction, unless it's certain or has a direction of its own.
+// A number may mean either direction, unless it's certain, is sheltered or has its own.
 spec fn may_name(mention: Mention, at: Int, direction: Direction) -> Bool {
   mention.direction is none
     or mention.direction == direction
-    or (0 <= at < mention.members.size - 1 and mention.members[at].standing is not :certain)
+    or (0 <= at < mention.members.size - 1
+      and mention.members[at].standing is not :certain
+      and not mention.members[at].is_sheltered)
 }
 
 // A list has one word for its direction, so that can change only if it suits every number.

@@ -295,3 +295,8 @@ test "every group of thousands is left alone, unless it's part of a mention" {
   expect update_text("470,470,470; 1,470; 1000,470", moves) == "470,470,470; 1,470; 1000,[470?]"
   expect update_text("See 470,000,470; see 1, 470%", moves) == "See [470?],000,470; see 1, [470?]%"
 }
+
+test "a sheltered number before a list's direction is judged in that one alone" {
+  expect updated("Pay 2,500 down; é2, 1 Down") == "Pay 2,500 down; é2, 1 Down"
+  expect updated("Pay 3,500 down; é3, 1 Down") == "Pay [3?],500 down; é[3?], 1 Down"
+}
