@@ -1,29 +1,7 @@
 # Notes
 
 ## Open questions about the spec
-- **Should every number that might be a mention be flagged?** SPEC.md says that every cross-reference
-  is current or flagged, but only the forms in README.md are seen. These go stale with no flag, in a
-  puzzle that's called finished: `With 12, a phrase`, `See also 12`, `See #12`, `12 A`, `12 (Across)`,
-  `<i>12</i>-Across`, `Across 12`, `Twelve Across`, and the 12 in `Neither 12 nor 14 Across`. So does
-  the 12 in `See 12, 5 Down` if it means an Across answer. Flagging every number whose answer has
-  moved would catch all that are in digits, but would also flag clues such as `Apollo 13`.
-- **Should words that look just like a mention be renumbered?** They are, as in `2 Down, 1 To Go`, and
-  the change is listed. If the grid has no such answer, the puzzle isn't finished until they're
-  reworded. The alternative is a way to mark a number as ordinary text.
-- **Should a new letter keep its square's circle?** `--set r2c6=E` on a circled square removes the
-  circle, and the report doesn't say so. The alternative is to keep it, or to list lost circles.
-- **Which file format?** SPEC.md names none. Its description fits Across Lite's `.puz`, so that's
-  what the program reads and writes.
-- **When is a repeated answer unambiguous?** An answer that either grid has twice keeps its clue
-  only if it lies in the very same squares of a grid of the same size. Nothing is matched by
-  nearness or by elimination.
-- **What's a finished file?** One in which every answer has a clue and no cross-reference is flagged
-  or points at nothing. One that might be ordinary words, such as `See 99` or `99A`, may point at
-  nothing. An unfinished puzzle is still written, with empty clues, so that work on it can go on.
-  The exit code says which it is.
-- **How many letters may rebuses hold?** SPEC.md sets no limit, but a small file can repeat one long
-  rebus until it fills the memory. So a grid holds at most 1,000,000 letters in all, which is 15 in
-  every square of the largest. One with more is refused, whether it's read, typed or made by `--set`.
+None.
 
 ## Rules that must always hold
 1. My clue never ends up on a different answer, and is never placed by a guess.
@@ -43,14 +21,36 @@
      between two clues is one, and so are zeros over both the body and the checksum of a section.
    - More than one wrong byte in the name of the circles' section, or a wrong byte in each of the
      rebuses' two names, if the names are still printable.
+7. After a revision, a number in digits that could have named an answer is current or flagged,
+   unless it's one of the exceptions in README.md.
+8. Those exceptions never stop a mention from being renumbered or flagged. Only a mention of
+   README.md's first kind ever has its digits changed.
+9. `--set` never takes the circle from a square unless it makes that square black.
 
 ## Other rules
+- The format is Across Lite's `.puz`.
+- An answer that either grid has twice keeps its clue only if it lies in the very same squares of a
+  grid of the same size. Nothing is matched by nearness or by elimination.
+- A puzzle is finished when every answer has a clue and no cross-reference is flagged or points at
+  nothing. A number that might be ordinary words, such as `See 99`, `99A` or a bare `99`, may point at
+  nothing. An unfinished puzzle is still written, with exit code 1.
+- Words that look just like a mention, as in `2 Down, 1 To Go`, are renumbered and listed. If the grid
+  has no such answer, the puzzle isn't finished until they're reworded.
+- Digits are 0 to 9. A price has a currency sign touching either end, as in `$4` or `50¢`, and a
+  percentage has `%` touching its end. So `4 €` and the 10 in `10-20%` can be flagged.
+- Digits on both sides of a full stop or a colon are a decimal or a time, even in `3:1`. `.45` and
+  `$.50` are decimals too, but `No.45` isn't.
+- Digits that are joined by commas are thousands only if they all fit, so `98,99,100` is three numbers.
+- If a list's direction might be ordinary words, as in `3 and 4 down`, only the last number counts as
+  having it. The others are judged in both directions.
+- A grid holds at most 1,000,000 letters in all, which is 15 in every square of the largest. One with
+  more is refused, whether it's read, typed or made by `--set`.
 - An answer is a run of two or more white squares. Symmetry and unchecked squares aren't judged.
 - Answers are compared as they're spelled out, so adding a circle or packing letters into a rebus
   doesn't change one, and nor does turning from Across to Down.
 - A square holds printable ASCII other than a space and `:;()[]`, and can't start with `.`. Small
   letters become capitals. The letter that's saved for apps without rebuses is the first one.
-- `--set` replaces a whole square, so a circle has to be given again. It applies after `--grid`.
+- Each `--set` applies in turn, so a square that's set to `#` and then to a letter has no circle.
 - `--boxes` draws a column at most 80 characters wide. A longer rebus pushes out its own line.
 - A clue is blank if it has only spaces, control characters and others that can't be seen.
 - A clue that's set aside is printed and stays in the original. The revised file doesn't hold it.

@@ -43,6 +43,10 @@ For a larger change, edit the grid as text. It may change its size.
     xword print second.puz --grid > grid.txt
     xword revise second.puz --grid grid.txt -o third.puz
 
+`--set` applies after `--grid`. Setting one letter or several keeps the circle that the square has at
+that point. `(U)` adds a circle, and `#` takes it away with the square. To take off a circle alone, use
+`--grid`, whose grid stands exactly as it's typed.
+
 `build` and `revise` never overwrite their inputs, and overwrite another file only with `--replace`.
 `clue` changes its file in place, and takes `title` or `notes` as well as a clue's number.
 
@@ -72,8 +76,21 @@ These are followed in clues, the title and the notes.
 | Written like | In a revision |
 |-|-|
 | `12 Across`, `3-down`, `5-Downs`, `17-, 23- and 45-Across`, `See 17 and 23 Across` | It gets its target's new number and direction. It's flagged if the target has no match, or has turned while the rest of its list hasn't. |
-| `3D`, `12ac`, `2 down`, `Route 66 across the U.S.`, `12—Across`, `See 12`, `12 Across and Down`, the 13 in `Apollo 13 and 5 Across` | It might be ordinary words, so its number is never changed. It's flagged if it would be out of date. |
-| Anything else, such as `Twelve Across`, `Across 12`, `12 (Across)`, `See also 12` or a bare `12` | It isn't seen as a mention, so it can go out of date with no flag. Check these yourself. |
+| `3D`, `12ac`, `2 down`, `Route 66 across the U.S.`, `12—Across` | It might be ordinary words, so its number is never changed. It's flagged if it would be out of date in the direction that it gives. |
+| Any other number in digits: `See 12`, `With 12`, `Across 12`, `12 Across and Down`, `Catch-22`, `3's partner`, the 3 in `See 3, 4 Down` | It's never renumbered. It's flagged if the old grid had an answer with that number, in either direction, that now has another number or direction, or no match. Until then it doesn't stop a puzzle being finished. |
+
+That last rule leaves these alone:
+
+- a number that touches a letter, as in `U2` or `3rd`, or starts with 0
+- a price, a percentage, a decimal, a time or thousands: `$4`, `50%`, `2.5`, `3:10`, `20,000`
+- an answer's length, meaning round brackets that end the text, apart from any spaces, and hold only
+  digits, commas, hyphens and spaces: `(5)`, `(3,4)`, `(4-2)`
+
+Some of these are still flagged where they read as a mention: after `See`, as in `See 50%`, or in a
+list with a direction or an earlier flag, as in `3,500 down` or `[2?] or 50%`.
+
+The rule has limits. Some ordinary numbers get flagged, so you may have to retype `Apollo 13`. A number
+that's spelled out, as in `Twelve Across`, isn't seen, so check those yourself.
 
 A flag is written into the text, as in `[12?] Across`, and stays until you rewrite that clue.
 Words that look just like the first kind, such as the title `2 Down, 1 To Go`, are renumbered too, so
@@ -87,7 +104,8 @@ These are proved for every input. The proofs cover runs that finish, and don't r
 |-|-|
 | A grid's answers are exactly its runs of two or more white squares, spelled out and numbered in reading order. A puzzle has one clue, which may be blank, for each. | Reading the squares from a file or from text, and `build` putting each typed clue at its number. |
 | A revision keeps a clue exactly when its answer is unchanged, and either each grid has that answer once or it's in the same place in a grid of the same size. No clue reaches a different answer, and none overwrites another. The author and the copyright stay as they are. | Making the new grid from `--grid` and `--set`. |
-| In a kept clue, the title and the notes, each mention that's found and names an answer is written back with that answer's current number, or with a flag. No flag is cleared, and the text around the mentions isn't changed. | Which words are found as mentions, and which of those are of the first kind above. The word that's written when Across turns to Down. That the next revision finds the same mentions and flags again. |
+| `--set` takes a square's circle away only if one of its changes makes that square black. | Reading each change, the letters that it sets, that it adds no circle unasked, that it applies after `--grid`, and saving the circles. |
+| In a kept clue, the title and the notes, each mention that's found and names an answer is written back with that answer's current number, or with a flag. No flag is cleared, and the text around the mentions isn't changed. | Which numbers are found as mentions, bare ones included, which are left alone, and which of the kinds above each is. The word that's written when Across turns to Down. That the next revision finds the same mentions and flags again. |
 | When it exits with 0 or 1, `revise` has printed every written clue that it set aside, whole and with its answer. | How line breaks and control characters are shown, the old number and the reason that go with it, the count of kept clues, and the list of changed mentions. |
 | A puzzle is called finished, with exit code 0, exactly when no clue is blank and no mention found in a clue, the title or the notes is flagged or, if it's of the first kind, points at nothing. Otherwise each such text is listed. The puzzle that's judged is the one that was passed on to be saved. | What counts as blank, and the reasons that are given. |
 | No command ignores checksums unless it's asked to, and none succeeds or encodes a file to save once the reader has refused its input. | That the reader notices damage. It's tried on every wrong byte and every cut of a small file. NOTES.md lists what the format can't show. |
