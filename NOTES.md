@@ -1,13 +1,16 @@
 # Notes
 
 ## Open questions about the spec
-None.
+- Should `recall` refuse a hard link to the puzzle among the drafts? It's skipped, as the puzzle under
+  another name. But saving replaces the puzzle's file, as `clue` does, and leaves the link holding the
+  old puzzle. From then on it's a draft like any other, so the same `--take` could bring the old text
+  back, against rule 12. Symbolic links and other spellings of the path don't have this gap.
 
 ## Rules that must always hold
 1. My clue never ends up on a different answer, and is never placed by a guess.
 2. If an answer is unchanged and can't be mistaken for another, it keeps its clue.
 3. A mention such as 12 Across shows its target's current number, or is flagged. A flag stays until
-   I rewrite the clue, however many revisions follow.
+   I rewrite the clue or `recall` replaces it, however many revisions follow.
 4. A file that's called finished has exactly one clue for every answer.
 5. I never lose a clue without being told, and a revision never touches my original.
 6. What's written is a sound `.puz` that reads back the same, with its circles and its squares of
@@ -26,6 +29,11 @@ None.
 8. Those exceptions never stop a mention from being renumbered or flagged. Only a mention of
    README.md's first kind ever has its digits changed.
 9. `--set` never takes the circle from a square unless it makes that square black.
+10. Every text that `recall` writes is one that revising a named draft to this grid would put in that
+    place.
+11. Unless I `--take` it, `recall` changes a written text only by turning its flags into numbers.
+    Whatever is replaced is shown whole.
+12. `recall` never changes a draft, and running it again changes nothing more.
 
 ## Other rules
 - The format is Across Lite's `.puz`.
@@ -55,7 +63,14 @@ None.
 - A clue is blank if it has only spaces, control characters and others that can't be seen.
 - A clue that's set aside is printed and stays in the original. The revised file doesn't hold it.
 - A revision starts unsolved: it leaves out a solver's letters, marks and timer, and any section that
-  the program doesn't know. `clue` keeps them. Neither keeps any bytes before the file's header.
+  the program doesn't know. `clue` and `recall` keep them. None of the three keeps any bytes before the
+  file's header, but a `recall` that changes no text leaves every byte, even a wrong checksum.
+- `recall` skips a draft only if it's the same file as the puzzle. A copy is a draft like any other. If
+  every draft is skipped, there's nothing to recall, and that isn't an error.
+- A flag's spot in a draft's text is found by counting runs of digits, and only the number there is
+  compared. So `[1?] Across` takes `3 Across` from a draft's `1 Down`, if that answer is now 3 Across.
+- A mention that points at nothing isn't a flag, so `recall` replaces its text only with `--take`.
+- Taking a place twice is the same as taking it once. One that already holds its offer isn't listed.
 - Locked and diagramless files are refused, and so is one with more or fewer clues than answers.
 - A file is damaged if it lists rebuses and has no GRBS section to place them. So is one that has no
   GEXT, but has a section of the grid's size whose name is one byte from that, and one with
