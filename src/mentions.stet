@@ -141,7 +141,7 @@ spec fn is_list_in(text: Str, links: [Link], last: Number) -> Bool {
   }
 }
 
-const digits = ascii_set("0123456789")
+pub const digits = ascii_set("0123456789")
 
 fn number_at(text: Str, start: Size) -> Number? {
   claim if result is some(number) { number.start == start and is_in(text, number) }
@@ -161,6 +161,11 @@ fn number_at(text: Str, start: Size) -> Number? {
   } else {
     none
   }
+}
+
+// Returns the end of the flag that starts here, if one does.
+pub fn flag_end(text: Str, start: Size) -> Size? {
+  if text.get(start) == '[' { number_at(text, start)?.end } else { none }
 }
 
 // Says whether digits after this text belong to something else, as in U2, £5 or 2.5.
