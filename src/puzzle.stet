@@ -23,6 +23,12 @@ pub fn Puzzle.new(take about: About, take grid: Grid, take clues: List<Text>) ->
 // Where a text that may have mentions comes from.
 pub type Place = title | notes | clue(Entry)
 
+// Returns every place with its text, in the order that reports list them.
+pub fn Puzzle.texts(self) -> List<(Place, Text)> {
+  about: List<(Place, Text)> = [(:title, @about.title), (:notes, @about.notes)]
+  about + List.filled_by(@clues.size, at => (Place.clue(@grid.entries[at]), @clues[at]))
+}
+
 // Takes "title", "notes", or a label such as 12A, 12-Across or "12 down".
 pub fn Puzzle.place_named(self, typed: Str) -> Place? {
   name = typed.lower_ascii().replace("-", "").replace(" ", "")

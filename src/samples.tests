@@ -2,10 +2,22 @@
 import unicode
 import ./grid { Grid, Square }
 import ./grid_text
+import ./offers { Draft }
 import ./puzzle { About, Puzzle }
 
 // Takes the rows with spaces between them, as in "CAT A#O BOW".
 pub fn grid_of(rows: Str) -> Grid { grid_text.parse(grid_text.lines_of(rows.replace(" ", "\n"))) }
+
+pub fn puzzle_of(rows: Str, clues: List<Text>, about: About = About {}) -> Puzzle {
+  grid = grid_of(rows)
+  if clues.size != grid.entries.size { panic("each answer needs one clue") }
+  Puzzle(about, grid, clues)
+}
+
+// Names the drafts d0, d1 and so on.
+pub fn drafts_of(puzzles: [Puzzle]) -> List<Draft> {
+  List.filled_by(puzzles.size, at => Draft { name: "d{at}", puzzle: puzzles[at] })
+}
 
 // With so few kinds of square, generated grids often repeat an answer.
 pub type Tile = black | a | b | circled | rebus | hash
