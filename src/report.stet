@@ -1,6 +1,8 @@
 // The lists that the commands print for the columnist.
 import ./attention { Concern, Fault, is_unwritten }
 import ./escapes { escape }
+import ./flags
+import ./offers { Offer, Offers }
 import ./puzzle { Place, Puzzle }
 import ./renumbering
 import ./revision { Revision }
@@ -90,6 +92,34 @@ fn section(heading: Str, lines: Str) -> Text {
 
 pub fn of_rewrite(place: Place, replaced: Str) -> Text {
   if is_unwritten(replaced) { "" } else { section("Replaced", line(place, replaced)) }
+}
+
+// Says what a recall changed, and which offers it passed over for texts that are still flagged.
+pub fn of_recall(before: Puzzle, after: Puzzle, offers: Offers) -> Text {
+  texts = after.texts()
+  var recalled = "", replaced = "", unused = ""
+  for at, (place, was) in before.texts() {
+    offer = offers.get(place) else continue
+    (_, text) = texts[at]
+    if text != was {
+      recalled.add(offer_lines(place, offer))
+      if not is_unwritten(was) { replaced.add(line(place, was)) }
+    } else if offer.text != text and flags.has_flag(text) {
+      unused.add(offer_lines(place, offer))
+    }
+  }
+
+  opening = if recalled.is_empty() {
+    "Nothing to recall.\n\n"
+  } else {
+    section("Recalled", recalled)
+  }
+
+  opening + section("Replaced", replaced) + section("Not used", unused)
+}
+
+fn offer_lines(place: Place, offer: Offer) -> Text {
+  line(place, offer.text) + "    from {offer.draft_name}\n"
 }
 
 pub fn of_concerns(concerns: [Concern]) -> Text {

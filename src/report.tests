@@ -1,7 +1,8 @@
 import ./grid { Grid }
 import ./puzzle { About }
+import ./recall
 import ./revision as revising
-import ./samples { Sketch, grid_of }
+import ./samples { Sketch, drafts_of, grid_of, puzzle_of }
 
 // Works out the report from the two puzzles alone. Every third clue is blank, and the rest differ.
 fn compare_with_model(old_grid: Grid, new_grid: Grid) {
@@ -55,4 +56,53 @@ test "a clue that's set aside has its bare numbers flagged" {
   before = Puzzle(About {}, grid_of("AT#ON"), ["With 2, a pair (2)", ""])
   expect of_revision(before, revising.revise(before, grid_of("ON")))
     .contains("  1 Across AT: With [2?], a pair (2)\n")
+}
+
+fn recall_report(before: Puzzle, drafts: [Puzzle], taken: [Place]) -> Text {
+  chosen = offers.choose(drafts_of(drafts), before.grid)
+  of_recall(before, recall.apply(before, chosen, Set.of(taken)), chosen)
+}
+
+test "a recall lists what changed, what was written there, and what --take would give" {
+  rows = "AT#ON#UP#IN#BY#TO"
+  before = puzzle_of(
+    rows,
+    [" ", "Not [1?] Across", "Mine", "Mine [9?]", "Same [9?]", "Alone [9?]"],
+    About { title: "Mine [9?]", notes: "See [2?]" },
+  )
+
+  early = puzzle_of(rows, ["Near [9?]", "", "High", "Hip", "Same [9?]", ""], About { title: "Old" })
+  late = puzzle_of("AT#ON", ["", "Not 1 Across"], About { notes: "See 2" })
+  expect recall_report(before, [early, late], []) == """
+    Recalled:
+      Notes: See 2
+        from d1
+      1 Across AT: Near [9?]
+        from d0
+      2 Across ON: Not 1 Across
+        from d1
+
+    Replaced:
+      Notes: See [2?]
+      2 Across ON: Not [1?] Across
+
+    Not used:
+      Title: Old
+        from d0
+      4 Across IN: Hip
+        from d0
+
+
+    """
+}
+
+test "a place that's taken but already holds its offer isn't listed" {
+  puzzle = puzzle_of("AT", ["Near"], About { title: each("Same", "Same [9?]") })
+  expect recall_report(puzzle, [puzzle], [:title]) == "Nothing to recall.\n\n"
+}
+
+test "a text that a recall replaces is shown whole, on one line" {
+  before = puzzle_of("AT", [""], About { notes: "A\nB\u{1b}: " + "long ".repeat(1000) + "end" })
+  expect recall_report(before, [puzzle_of("ON", [""], About { notes: "Old" })], [:notes])
+    .ends_with("Replaced:\n" + `  Notes: A\nB\u{1b}: ` + "long ".repeat(1000) + "end\n\n")
 }
