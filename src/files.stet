@@ -70,22 +70,40 @@ pub fn save_puzzle(puzzle: Puzzle, out: cli.File, inputs: [cli.File], may_replac
 
 pub data Rewrite { puzzle: Puzzle, place: Place, replaced: Text }
 
-// Changes one text in place. The grid stays the same, so the file keeps a solver's progress and
-// all of its sections.
+// Changes one text in place.
 pub fn rewrite(file: cli.File, place_name: Str, text: Str, ignores_checksums: Bool) -> Rewrite {
   claim if succeeds {
     last puz_file.encode(saved) returned _ and puz.has_texts_of(saved, result.puzzle)
   }
 
   var done: Rewrite? = none
+  update_texts(file, ignores_checksums, before => {
+    place = find_place(file, before, place_name)
+    var puzzle = before
+    replaced = puzzle.rewrite(place, text)
+    done = Rewrite { puzzle, place, replaced }
+    puzzle
+  })
+
+  done else panic("an update that succeeds has called its function")
+}
+
+fn find_place(file: cli.File, puzzle: Puzzle, name: Str) -> Place {
+  puzzle.place_named(name) else fail refusal(file, "it has no clue called {name}")
+}
+
+// Saves the title, notes and clues of the puzzle that `change` returns, or leaves every byte as it
+// is if that's none. The grid stays the same, so the file keeps a solver's progress and all of its
+// sections.
+fn update_texts(
+  file: cli.File,
+  ignores_checksums: Bool,
+  change: fn(Puzzle) -> Puzzle? fails Refusal,
+) {
   io.update(file.path(), contents => {
     bytes = contents else fail io.error(file.path(), :missing)
     stored = puz_file.decode(bytes, ignores_checksums)
-    var puzzle = puz.to_puzzle(stored)
-    place =
-      puzzle.place_named(place_name) else fail refusal(file, "it has no clue called {place_name}")
-    replaced = puzzle.rewrite(place, text)
-    done = Rewrite { puzzle, place, replaced }
+    puzzle = change(puz.to_puzzle(stored)) else return bytes
     puz_file.encode(puz_file.File {
       ..stored,
       title: puzzle.about.title,
@@ -99,8 +117,6 @@ pub fn rewrite(file: cli.File, place_name: Str, text: Str, ignores_checksums: Bo
       else => refusal(file, "{e}")
     }
   }
-
-  done else panic("an update that succeeds has called its function")
 }
 
 fn refusal(file: cli.File, reason: Str) -> Refusal {
