@@ -3,10 +3,12 @@ import cli
 import io
 import ./grid { Grid }
 import ./grid_text
+import ./offers { Draft, Offers }
 import ./puz
 import ./puz_file
 import ./puzzle { Place, Puzzle }
 import ./puzzle_text
+import ./recall
 
 // Why a command did nothing, in words for the user.
 pub data Refusal { message: Text }
@@ -86,6 +88,54 @@ pub fn rewrite(file: cli.File, place_name: Str, text: Str, ignores_checksums: Bo
   })
 
   done else panic("an update that succeeds has called its function")
+}
+
+pub data Recall { before: Puzzle, after: Puzzle, offers: Offers }
+
+// Fills in a puzzle's texts from its drafts, in place.
+pub fn recall_texts(
+  file: cli.File,
+  draft_files: [cli.File],
+  taken_names: [Text],
+  ignores_checksums: Bool,
+) -> Recall {
+  var done: Recall? = none
+  update_texts(file, ignores_checksums, before => {
+    // The drafts are read during the update, when no other run can replace the puzzle's file and
+    // make it pass for one of them.
+    chosen = offers.choose(load_drafts(draft_files, file, ignores_checksums), before.grid)
+    var taken = Set<Place>()
+    for name in taken_names {
+      place = find_place(file, before, name)
+      if not chosen.has(place) {
+        fail refusal(file, "no draft has anything to offer for {name}")
+      }
+
+      taken.add(place)
+    }
+
+    after = recall.apply(before, chosen, taken)
+    done = Recall { before, after, offers: chosen }
+    if after == before { none } else { after }
+  })
+
+  done else panic("an update that succeeds has called its function")
+}
+
+// Skips the puzzle's own file, under any name.
+fn load_drafts(files: [cli.File], puzzle_file: cli.File, ignores_checksums: Bool) -> List<Draft> {
+  var drafts = List<Draft>()
+  for file in files {
+    is_puzzle = io.is_same_file(file.path(), puzzle_file.path()) catch e {
+      fail Refusal { message: e.unquoted() }
+    }
+
+    if not is_puzzle {
+      drafts.push(Draft { name: file.text(), puzzle: load_puzzle(file, ignores_checksums) })
+    }
+  }
+
+  drafts
 }
 
 fn find_place(file: cli.File, puzzle: Puzzle, name: Str) -> Place {

@@ -26,6 +26,8 @@ type Command =
   | revise(puzzle: cli.File, Revise)  // change the grid, keeping each clue with its answer
   // rewrite one clue, such as 12A, or the title or the notes
   | clue(puzzle: cli.File, place: Text, text: cli.AnyText)
+  // bring back clues from earlier drafts, which are named oldest first
+  | recall(puzzle: cli.File, drafts: Drafts, Recall)
   | check(puzzle: cli.File)  // list the clues that need attention
 
 data Build {
@@ -45,8 +47,16 @@ data Revise {
   replace: Bool,    // overwrite it if it exists
 } where grid is not none or set.size > 0, "revise needs --grid or --set"
 
+type Drafts = List<cli.File> where it.size > 0, "recall needs at least one draft"
+
+data Recall {
+  // use a draft's text for this clue, or the title or the notes, whatever is there
+  taken: List<Text>,
+}
+
 Options is cli.Cli { command as "COMMAND" }
 Build is cli.Cli { out as "-o --out FILE" }
+Recall is cli.Cli { taken as "--take PLACE" }
 
 Revise is cli.Cli {
   grid as "--grid FILE", set as "--set CHANGE", out as "-o --out FILE"
@@ -110,6 +120,10 @@ fn run(options: Options) -> Outcome {
 
       done = files.rewrite(file, place, escapes.unescape(typed), options.ignore_checksums)
       verdict(done.puzzle, preface: report.of_rewrite(done.place, done.replaced))
+    }
+    :recall(file, drafts, recall) => {
+      done = files.recall_texts(file, drafts, recall.taken, options.ignore_checksums)
+      verdict(done.after, preface: report.of_recall(done.before, done.after, done.offers))
     }
     :check(file) => verdict(files.load_puzzle(file, options.ignore_checksums))
   }
