@@ -106,6 +106,21 @@ assert "[1?] Down is flagged" in run(1, "check", "b.puz")
 run(0, "clue", "b.puz", entries(new_rows)[0][0], "Mended")
 assert read_puz("b.puz") == (new_rows, ["Mended"] + expected[1:])
 
+# With the square put back, a recall restores the two clues that were cut. The one that was
+# rewritten stays until it's taken.
+run(1, "revise", "b.puz", "--set", f"r1c1={rows[0][0]}", "-o", "back.puz")
+assert run(0, "recall", "back.puz", "a.puz", "b.puz").count("from a.puz") == 2
+assert read_puz("back.puz") == (rows, clues[:2] + ["Mended"] + clues[3:])
+run(0, "recall", "back.puz", "a.puz", "--take", before[2][0])
+assert read_puz("back.puz") == (rows, clues)
+
+# It can fill in every clue of a bare grid, too.
+with open("grid.txt", "w") as file:
+    print("Grid:", *rows, sep="\n", file=file)
+run(1, "build", "grid.txt", "-o", "grid.puz")
+assert run(0, "recall", "grid.puz", "b.puz", "a.puz", "c.puz").count("from a.puz") == len(clues)
+assert read_puz("grid.puz") == (rows, clues)
+
 
 def write_rebus_puz(path, keys, rebus):
     """Writes the largest grid with no black squares, and the rebus wherever `keys` has a 1."""
@@ -143,6 +158,14 @@ for part in ("1 ", "1,", "1-"):
     run(0, "build", "bare.txt", "-o", "bare.puz", "--replace")
     report = run(1, "revise", "bare.puz", "--set", "r1c1=I", "-o", "d.puz", "--replace")
     assert f"AT: {numbers.replace('1', '[1?]')}({numbers})\n" in report
+
+    # A recall turns every one of those flags back into its number.
+    with open("flags.txt", "w") as file:
+        flagged = numbers.replace("1", "[1?]")
+        print("Grid:", "AT", "Across:", f"1. {flagged}({numbers})", sep="\n", file=file)
+    run(1, "build", "flags.txt", "-o", "flags.puz", "--replace")
+    run(0, "recall", "flags.puz", "bare.puz")
+    assert read_puz("flags.puz") == (["AT"], [f"{numbers}({numbers})"])
 
 # A stray byte after megabytes of padding. This takes many minutes if reading it is quadratic.
 for padding in (b"\0", b"    \0\0\0\0\0"):

@@ -52,3 +52,20 @@ fi
 expect_exit 2 "$PROGRAM" clue a.puz 1A "$(printf 'Caf\351')"
 expect_text err "isn't valid UTF-8"
 cmp a.puz original.puz
+
+# A recall skips the puzzle by whatever name a draft reaches it, so here nothing is on offer.
+for name in symbolic.puz hard.puz here/a.puz "$PWD/a.puz"; do
+  expect_exit 2 "$PROGRAM" recall a.puz "$name" --take 1A
+  expect_text err 'no draft has anything to offer for 1A'
+  expect_exit 2 "$PROGRAM" recall "$name" a.puz --take 1A
+  expect_text err 'no draft has anything to offer for 1A'
+done
+
+# A copy is a draft like any other, and is shown by the name that was typed.
+cp a.puz 'old\ é.puz'
+expect_exit 0 "$PROGRAM" recall a.puz 'old\ é.puz' --take 1A
+expect_exit 1 "$PROGRAM" clue a.puz 1A ' '
+expect_exit 0 "$PROGRAM" recall symbolic.puz './old\ é.puz' a.puz
+expect_text out '    from ./old\ é.puz'
+cmp a.puz original.puz
+cmp 'old\ é.puz' original.puz
