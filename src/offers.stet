@@ -2,7 +2,8 @@
 import ./attention { is_unwritten }
 import ./flags { has_flag }
 import ./grid { Grid }
-import ./puzzle { Place, Puzzle }
+import ./puzzle { Place, Puzzle, has_text }
+import ./renumbering { update_text }
 import ./revision
 
 pub data Draft { name: Text, puzzle: Puzzle }
@@ -12,8 +13,25 @@ pub data Offer { draft_name: Text, original: Text, text: Text }
 
 pub type Offers = Map<Place, Offer>
 
+// The draft has this text in its title, in its notes, or as a clue for the very same answer.
+spec fn was_written_for(draft: Puzzle, place: Place, text: Str) -> Bool {
+  :clue(entry) = place else return has_text(draft, place, text)
+  any at, each in draft.grid.entries { each.answer == entry.answer and draft.clues[at] == text }
+}
+
 // The drafts go from oldest to newest.
 pub fn choose(drafts: [Draft], grid: Grid) -> Offers {
+  // An offer is what revising the draft that it names would put in its place. Whatever the rule for
+  // that, it was never written for a different answer.
+  claim every place, offer in result {
+    any draft in drafts {
+      offer.draft_name == draft.name
+        and has_text(revision.revise(draft.puzzle, grid).puzzle, place, offer.text)
+        and offer.text == update_text(offer.original, revision.revise(draft.puzzle, grid).moves)
+        and was_written_for(draft.puzzle, place, offer.original)
+    }
+  }
+
   var chosen = Offers()
   for draft in drafts {
     for place, offer in of_draft(draft, grid) {
@@ -32,6 +50,13 @@ fn supersedes(later: Offer, earlier: Offer?) -> Bool {
 
 // Returns each written text that revising the draft to this grid would keep.
 fn of_draft(draft: Draft, grid: Grid) -> Offers {
+  claim every place, offer in result {
+    offer.draft_name == draft.name
+      and has_text(revision.revise(draft.puzzle, grid).puzzle, place, offer.text)
+      and offer.text == update_text(offer.original, revision.revise(draft.puzzle, grid).moves)
+      and was_written_for(draft.puzzle, place, offer.original)
+  }
+
   before = draft.puzzle
   revised = revision.revise(before, grid)
   after = revised.puzzle

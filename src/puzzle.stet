@@ -23,8 +23,24 @@ pub fn Puzzle.new(take about: About, take grid: Grid, take clues: List<Text>) ->
 // Where a text that may have mentions comes from.
 pub type Place = title | notes | clue(Entry)
 
+pub spec fn has_text(puzzle: Puzzle, place: Place, text: Str) -> Bool {
+  match place {
+    :title => puzzle.about.title == text
+    :notes => puzzle.about.notes == text
+    :clue(entry) => any at, each in puzzle.grid.entries {
+      each == entry and puzzle.clues[at] == text
+    }
+  }
+}
+
 // Returns every place with its text, in the order that reports list them.
 pub fn Puzzle.texts(self) -> List<(Place, Text)> {
+  claim result.size == 2 + @clues.size
+  claim result[0] == (Place.title, @about.title) and result[1] == (Place.notes, @about.notes)
+  claim every at in 2..result.size {
+    result[at] == (Place.clue(@grid.entries[at - 2]), @clues[at - 2])
+  }
+
   about: List<(Place, Text)> = [(:title, @about.title), (:notes, @about.notes)]
   about + List.filled_by(@clues.size, at => (Place.clue(@grid.entries[at]), @clues[at]))
 }
