@@ -7,10 +7,31 @@ import ./mentions
 // A number and a flag hold just their digits.
 type Token = words(Text) | number(Text) | flag(Text)
 
+// How tokens are written, byte for byte.
+spec fn written(tokens: [Token]) -> [u8] { tokens.flat_map(token => written_token(token)) }
+
+spec fn written_token(token: Token) -> [u8] {
+  match token {
+    :words(text) | :number(text) => text.bytes
+    :flag(digits) => "[".bytes + digits.bytes + "?]".bytes
+  }
+}
+
+spec fn is_plain_number(token: Token) -> Bool {
+  token is :number(digits) and digits.size > 0 and every byte in digits.bytes { byte.is_digit() }
+}
+
 // Words, which may be empty, come before and after each run of digits.
 fn tokens_of(text: Str) -> List<Token> {
+  claim written(result) == text.bytes
+  claim every token in result {
+    if token is :number(_) { is_plain_number(token) }
+  }
+
   var tokens = List<Token>(), done = 0, at = 0
   while at < text.size {
+    invariant 0 <= done <= at and done <= text.size and written(tokens) == text.bytes[..done]
+
     (token, end) = digits_at(text, at) else {
       at += 1
       continue
@@ -28,6 +49,10 @@ fn tokens_of(text: Str) -> List<Token> {
 
 // Returns the number or the flag that starts here, and where it ends.
 fn digits_at(text: Str, start: Size) -> (Token, Size)? {
+  claim if result is some((token, end)) {
+    start < end <= text.size and written_token(token) == text.bytes[start..end]
+  }
+
   if mentions.flag_end(text, start) is some(end) { return (:flag(text[start + 1..end - 2]), end) }
 
   end = text.skip(start, mentions.digits)
@@ -36,10 +61,21 @@ fn digits_at(text: Str, start: Size) -> (Token, Size)? {
 
 pub fn has_flag(text: Str) -> Bool { tokens_of(text).any(token => token is :flag(_)) }
 
+// Each flag has become a plain number, and all the rest is as it was.
+pub spec fn only_flags_changed(before: Str, after: Str) -> Bool {
+  was = tokens_of(before)
+  now = tokens_of(after)
+  now.size == was.size and every at, token in was {
+    if token is :flag(_) { is_plain_number(now[at]) } else { now[at] == token }
+  }
+}
+
 // Says whether `revised` is `flagged` with a plain number in place of every flag, and `original`
 // has each flag's number in that spot. `revised` is a revision of `original`, so their tokens line
 // up.
 pub fn are_resolved(flagged: Str, revised: Str, original: Str) -> Bool {
+  claim if result { only_flags_changed(flagged, revised) }
+
   held = tokens_of(flagged)
   offered = tokens_of(revised)
   drafted = tokens_of(original)

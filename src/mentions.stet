@@ -165,6 +165,10 @@ fn number_at(text: Str, start: Size) -> Number? {
 
 // Returns the end of the flag that starts here, if one does.
 pub fn flag_end(text: Str, start: Size) -> Size? {
+  claim if result is some(end) {
+    start + 3 < end <= text.size and text[start] == '[' and text.bytes[end - 2..end] == "?]".bytes
+  }
+
   if text.get(start) == '[' { number_at(text, start)?.end } else { none }
 }
 
