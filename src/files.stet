@@ -99,6 +99,32 @@ pub fn recall_texts(
   taken_names: [Text],
   ignores_checksums: Bool,
 ) -> Recall {
+  // The puzzle's is the only file that's written.
+  claim never uses files except [files.read, io.update]
+  claim before io.update(path, _, _, _) { path == file.path() }
+
+  // What's saved is the puzzle that was read, with the offers of the drafts that were read.
+  claim before offers.choose(drafts, _) { last load_drafts returned loaded and drafts == loaded }
+  claim before recall.apply(original, offered, _) {
+    puz.to_puzzle returned original and any offers.choose(_, target) returned chosen {
+      target == original.grid and identical(chosen, offered)
+    }
+  }
+
+  claim before puz_file.encode(saved) {
+    last recall.apply returned recalled and puz.has_texts_of(saved, recalled)
+  }
+
+  claim if succeeds {
+    last recall.apply(original, _, _) returned recalled
+      and result.before == original
+      and result.after == recalled
+  }
+
+  claim if succeeds and result.after != result.before {
+    last puz_file.encode(saved) returned _ and puz.has_texts_of(saved, result.after)
+  }
+
   var done: Recall? = none
   update_texts(file, ignores_checksums, before => {
     // The drafts are read during the update, when no other run can replace the puzzle's file and
@@ -124,6 +150,8 @@ pub fn recall_texts(
 
 // Skips the puzzle's own file, under any name.
 fn load_drafts(files: [cli.File], puzzle_file: cli.File, ignores_checksums: Bool) -> List<Draft> {
+  claim if succeeds { puz_file.decode never failed and puz.to_puzzle never failed }
+
   var drafts = List<Draft>()
   for file in files {
     is_puzzle = io.is_same_file(file.path(), puzzle_file.path()) catch e {

@@ -92,7 +92,8 @@ fn run(options: Options) -> Outcome {
   // The puzzle that's judged is the one that was saved, and the verdict is what the user gets.
   claim before verdict(judged, _) {
     (every files.save_puzzle(saved, _, _, _) returned _ { saved == judged })
-      and every files.rewrite(_, _, _, _) returned done { done.puzzle == judged }
+      and (every files.rewrite(_, _, _, _) returned done { done.puzzle == judged })
+      and every files.recall_texts(_, _, _, _) returned done { done.after == judged }
   }
 
   claim if succeeds and options.command is not :print(_, _) {
@@ -101,6 +102,13 @@ fn run(options: Options) -> Outcome {
 
   claim if succeeds {
     every revise(_, _, _) returned outcome { result == outcome }
+  }
+
+  // A recall replaces no written text without showing it.
+  claim if succeeds {
+    every files.recall_texts(_, _, _, _) returned done {
+      report.shows_replaced(result.output, done.before.texts(), done.after.texts())
+    }
   }
 
   match options.command {

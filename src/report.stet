@@ -94,16 +94,30 @@ pub fn of_rewrite(place: Place, replaced: Str) -> Text {
   if is_unwritten(replaced) { "" } else { section("Replaced", line(place, replaced)) }
 }
 
+// The output has a line for each written text that's no longer in its place.
+pub spec fn shows_replaced(output: Str, before: [(Place, Text)], after: [(Place, Text)]) -> Bool {
+  every at, (place, was) in before {
+    if at < after.size and after[at].1 != was and not is_unwritten(was) {
+      output.contains(line(place, was))
+    }
+  }
+}
+
 // Says what a recall changed, and which offers it passed over for texts that are still flagged.
 pub fn of_recall(before: Puzzle, after: Puzzle, offers: Offers) -> Text {
+  claim shows_replaced(result, before.texts(), after.texts())
+
   texts = after.texts()
   var recalled = "", replaced = "", unused = ""
   for at, (place, was) in before.texts() {
-    offer = offers.get(place) else continue
+    invariant shows_replaced(replaced, before.texts()[..at], texts)
+
     (_, text) = texts[at]
+    if text != was and not is_unwritten(was) { replaced.add(line(place, was)) }
+
+    offer = offers.get(place) else continue
     if text != was {
       recalled.add(offer_lines(place, offer))
-      if not is_unwritten(was) { replaced.add(line(place, was)) }
     } else if offer.text != text and flags.has_flag(text) {
       unused.add(offer_lines(place, offer))
     }
