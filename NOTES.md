@@ -70,6 +70,7 @@
 - A flag's spot in a draft's text is found by counting runs of digits, and only the number there is
   compared. So `[1?] Across` takes `3 Across` from a draft's `1 Down`, if that answer is now 3 Across.
 - A mention that points at nothing isn't a flag, so `recall` replaces its text only with `--take`.
+- A draft's name that isn't UTF-8 works, but its `from` line has stand-ins for the stray bytes.
 - Taking a place twice is the same as taking it once. One that already holds its offer isn't listed.
 - Locked and diagramless files are refused, and so is one with more or fewer clues than answers.
 - A file is damaged if it lists rebuses and has no GRBS section to place them. So is one that has no

@@ -2,7 +2,7 @@
 
 Builds, prints and revises crosswords in Across Lite's `.puz` format. When black squares move, it
 keeps each clue with its answer, updates mentions such as 12 Across, and lists the clues that need
-attention.
+attention. When an answer comes back, it can recall the clue from an earlier draft.
 
 Build it with `stet release -o out/xword`, and put `out` on your PATH.
 
@@ -58,6 +58,45 @@ that point. `(U)` adds a circle, and `#` takes it away with the square. To take 
 | 3 | The work was done, but its output couldn't be printed. |
 | 141 | The work was done, but the pipe that it was printing to was closed, as by `head`. |
 
+## Recalling clues from earlier drafts
+
+    xword recall PUZZLE DRAFT... [--take PLACE]...
+
+Move a black square, move it back, and recall the clues that were lost on the way:
+
+    xword revise small.puz --set r1c4=S --set 'r1c5=#' -o moved.puz
+    xword revise moved.puz --set 'r1c4=#' --set r1c5=O -o back.puz
+    xword recall back.puz small.puz moved.puz
+
+Like `clue`, that changes back.puz in place. It prints:
+
+    Recalled:
+      1 Across CAT: Mouser
+        from small.puz
+      2 Down TOWEL: Dryer for a wet 1 Across
+        from small.puz
+      3 Across ON: Not off
+        from small.puz
+
+    Replaced:
+      2 Down TOWEL: Dryer for a wet [1?] Across
+
+    Finished: every answer has a clue, and no mention is flagged.
+
+Name the drafts oldest first. They may be of any size, and the puzzle itself is skipped if it's among
+them. A draft offers each written clue, title or notes that revising it straight to this grid would
+keep, with its mentions renumbered or flagged. Each place gets one offer at most, from the last draft
+whose own text has no flag or, failing that, the last that has a text at all.
+
+- A blank clue takes its offer, flags and all. A blank title or blank notes stay blank.
+- A flagged text takes its offer only if that's the same text with a plain number in place of every
+  flag, and the draft had each flag's number in that spot. Otherwise, an offer that differs from the
+  text is listed under `Not used:`.
+- `--take 5A`, `--take title` or `--take notes` gives that place its offer, whatever it holds.
+
+Nothing is changed if `check` would refuse any of the files, or if `--take` names a place that doesn't
+exist or has no offer. `--ignore-checksums` covers the drafts too.
+
 ## A puzzle as text
 
 [examples/small.txt](examples/small.txt) shows the form, which `print` writes too.
@@ -92,9 +131,9 @@ list with a direction or an earlier flag, as in `3,500 down` or `[2?] or 50%`.
 The rule has limits. Some ordinary numbers get flagged, so you may have to retype `Apollo 13`. A number
 that's spelled out, as in `Twelve Across`, isn't seen, so check those yourself.
 
-A flag is written into the text, as in `[12?] Across`, and stays until you rewrite that clue.
-Words that look just like the first kind, such as the title `2 Down, 1 To Go`, are renumbered too, so
-read the list of changed mentions.
+A flag is written into the text, as in `[12?] Across`, and stays until you rewrite that clue or
+`recall` replaces it. Words that look just like the first kind, such as the title `2 Down, 1 To Go`,
+are renumbered too, so read the list of changed mentions.
 
 ## What's proved, and what's tested
 
@@ -105,12 +144,16 @@ These are proved for every input. The proofs cover runs that finish, and don't r
 | A grid's answers are exactly its runs of two or more white squares, spelled out and numbered in reading order. A puzzle has one clue, which may be blank, for each. | Reading the squares from a file or from text, and `build` putting each typed clue at its number. |
 | A revision keeps a clue exactly when its answer is unchanged, and either each grid has that answer once or it's in the same place in a grid of the same size. No clue reaches a different answer, and none overwrites another. The author and the copyright stay as they are. | Making the new grid from `--grid` and `--set`. |
 | `--set` takes a square's circle away only if one of its changes makes that square black. | Reading each change, the letters that it sets, that it adds no circle unasked, that it applies after `--grid`, and saving the circles. |
-| In a kept clue, the title and the notes, each mention that's found and names an answer is written back with that answer's current number, or with a flag. No flag is cleared, and the text around the mentions isn't changed. | Which numbers are found as mentions, bare ones included, which are left alone, and which of the kinds above each is. The word that's written when Across turns to Down. That the next revision finds the same mentions and flags again. |
+| In a kept clue, the title and the notes, each mention that's found and names an answer is written back with that answer's current number, or with a flag. A revision clears no flag, and the text around the mentions isn't changed. | Which numbers are found as mentions, bare ones included, which are left alone, and which of the kinds above each is. The word that's written when Across turns to Down. That the next revision finds the same mentions and flags again. |
 | When it exits with 0 or 1, `revise` has printed every written clue that it set aside, whole and with its answer. | How line breaks and control characters are shown, the old number and the reason that go with it, the count of kept clues, and the list of changed mentions. |
 | A puzzle is called finished, with exit code 0, exactly when no clue is blank and no mention found in a clue, the title or the notes is flagged or, if it's of the first kind, points at nothing. Otherwise each such text is listed. The puzzle that's judged is the one that was passed on to be saved. | What counts as blank, and the reasons that are given. |
 | No command ignores checksums unless it's asked to, and none succeeds or encodes a file to save once the reader has refused its input. | That the reader notices damage. It's tried on every wrong byte and every cut of a small file. NOTES.md lists what the format can't show. |
 | `revise` overwrites a file only with `--replace`, and only after the system has said that it isn't the original. | That links and other names for the original are recognized. A file that another program swaps in after that check isn't covered. |
 | A puzzle's clues, title, credits and notes go to and from the fields of a `.puz` unchanged. Rewriting one of those texts changes no other. | The file's bytes and checksums, its circles and rebuses, that it reads back the same, and that `clue` rewrites just the place that's named, shows the old text and keeps a solver's progress. |
+| Every text that `recall` writes is one that revising one of its drafts to this grid would put in that place, so no clue reaches a different answer. A clue that's blank or taken gets its offer, if it has one. | That the drafts are the files that were named, less the puzzle itself. Which places have an offer, and which draft wins. |
+| Unless it's taken, a written text changes in a recall only by having every flag that's found turned into a plain number, and a blank title or blank notes don't change. | Finding the flags, that the draft had each flag's number, and that a matching offer is used. Which place `--take` names, and that a taken title or notes gets its offer. |
+| When it exits with 0 or 1, `recall` has printed every written text that it replaced, whole. | How line breaks and control characters are shown, and the rest of the report. |
+| `recall` writes to no path but the puzzle's. Given the same offers and the same `--take`, a second recall changes nothing. | That a second run finds the same offers, which it may not if a draft was a hard link to the puzzle (see NOTES.md). That the file keeps its grid, a solver's progress and unknown sections, and all of its bytes if no text changes. |
 
 Checked on every run: a grid with more than 1,000,000 letters is refused. It's proved that no grid
 gets past that check.
