@@ -1,10 +1,9 @@
 # Notes
 
 ## Open questions about the spec
-- Should `recall` refuse a hard link to the puzzle among the drafts? It's skipped, as the puzzle under
-  another name. But saving replaces the puzzle's file, as `clue` does, and leaves the link holding the
-  old puzzle. From then on it's a draft like any other, so the same `--take` could bring the old text
-  back, against rule 12. Symbolic links and other spellings of the path don't have this gap.
+- Should `lengths` give a blank clue its length too? The ticket says "every answer", but a clue of just
+  ` (3)` would count as written. The puzzle could then be called finished with that clue missing, against
+  rule 4, and `recall` would no longer fill it. So a blank clue stays blank, and isn't counted.
 
 ## Rules that must always hold
 1. My clue never ends up on a different answer, and is never placed by a guess.
@@ -33,7 +32,10 @@
     place.
 11. Unless I `--take` it, `recall` changes a written text only by turning its flags into numbers.
     Whatever is replaced is shown whole.
-12. `recall` never changes a draft, and running it again changes nothing more.
+12. `recall` never changes a draft, and running it again changes nothing more. The one limit is a hard
+    link to the puzzle, which is skipped until the puzzle is saved, and is a draft from then on.
+13. `lengths` changes a clue only by adding its own answer's length at the end.
+14. Running `lengths` again changes nothing more.
 
 ## Other rules
 - The format is Across Lite's `.puz`.
@@ -63,8 +65,9 @@
 - A clue is blank if it has only spaces, control characters and others that can't be seen.
 - A clue that's set aside is printed and stays in the original. The revised file doesn't hold it.
 - A revision starts unsolved: it leaves out a solver's letters, marks and timer, and any section that
-  the program doesn't know. `clue` and `recall` keep them. None of the three keeps any bytes before the
-  file's header, but a `recall` that changes no text leaves every byte, even a wrong checksum.
+  the program doesn't know. `clue`, `recall` and `lengths` keep them. None of the four keeps any bytes
+  before the file's header, but a `recall` or `lengths` that changes no text leaves every byte, even a
+  wrong checksum.
 - `recall` skips a draft only if it's the same file as the puzzle. A copy is a draft like any other. If
   every draft is skipped, there's nothing to recall, and that isn't an error.
 - A flag's spot in a draft's text is found by counting runs of digits, and only the number there is
@@ -72,6 +75,12 @@
 - A mention that points at nothing isn't a flag, so `recall` replaces its text only with `--take`.
 - A draft's name that isn't UTF-8 works, but its `from` line has stand-ins for the stray bytes.
 - Taking a place twice is the same as taking it once. One that already holds its offer isn't listed.
+- `lengths` adds its one space even after a clue that ends in spaces. A digit or a symbol in an answer
+  counts as a letter.
+- Each run of digits in a length is one number, so `(1,000)` adds up to 1. Brackets with no digits, such
+  as `()` or `(-)`, are a length that adds up to 0, so that clue stays as it is and is listed.
+- To `recall`, a length is part of a clue's text. So a flagged clue that has one isn't resolved by a
+  draft that doesn't, and the offer is listed under `Not used:`.
 - Locked and diagramless files are refused, and so is one with more or fewer clues than answers.
 - A file is damaged if it lists rebuses and has no GRBS section to place them. So is one that has no
   GEXT, but has a section of the grid's size whose name is one byte from that, and one with
