@@ -97,6 +97,10 @@ whose own text has no flag or, failing that, the last that has a text at all.
 Nothing is changed if `check` would refuse any of the files, or if `--take` names a place that doesn't
 exist or has no offer. `--ignore-checksums` covers the drafts too.
 
+Running the same `recall` again changes nothing more, with one limit. A hard link to the puzzle is
+skipped, but once the puzzle has been saved, that link is a copy of the old puzzle, and so a draft like
+any other. Repeating a `--take` can then bring the old text back. Symbolic links are always skipped.
+
 ## A puzzle as text
 
 [examples/small.txt](examples/small.txt) shows the form, which `print` writes too.
@@ -153,7 +157,7 @@ These are proved for every input. The proofs cover runs that finish, and don't r
 | Every text that `recall` writes is one that revising one of its drafts to this grid would put in that place, so no clue reaches a different answer. A clue that's blank or taken gets its offer, if it has one. | That the drafts are the files that were named, less the puzzle itself. Which places have an offer, and which draft wins. |
 | Unless it's taken, a written text changes in a recall only by having every flag that's found turned into a plain number, and a blank title or blank notes don't change. | Finding the flags, that the draft had each flag's number, and that a matching offer is used. Which place `--take` names, and that a taken title or notes gets its offer. |
 | When it exits with 0 or 1, `recall` has printed every written text that it replaced, whole. | How line breaks and control characters are shown, and the rest of the report. |
-| `recall` writes to no path but the puzzle's. Given the same offers and the same `--take`, a second recall changes nothing. | That a second run finds the same offers, which it may not if a draft was a hard link to the puzzle (see NOTES.md). That the file keeps its grid, a solver's progress and unknown sections, and all of its bytes if no text changes. |
+| `recall` writes to no path but the puzzle's. Given the same offers and the same `--take`, a second recall changes nothing. | That a second run finds the same offers, which it may not if a draft was a hard link to the puzzle (see above). That the file keeps its grid, a solver's progress and unknown sections, and all of its bytes if no text changes. |
 
 Checked on every run: a grid with more than 1,000,000 letters is refused. It's proved that no grid
 gets past that check.

@@ -69,3 +69,11 @@ expect_exit 0 "$PROGRAM" recall symbolic.puz './old\ é.puz' a.puz
 expect_text out '    from ./old\ é.puz'
 cmp a.puz original.puz
 cmp 'old\ é.puz' original.puz
+
+# Once the puzzle has been saved, what was a hard link to it is a copy, and so a draft.
+ln a.puz linked.puz
+expect_exit 0 "$PROGRAM" clue a.puz 1A By
+cmp linked.puz original.puz
+expect_exit 0 "$PROGRAM" recall a.puz linked.puz --take 1A
+expect_text out '    from linked.puz'
+cmp a.puz original.puz
