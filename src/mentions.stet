@@ -210,7 +210,7 @@ fn sheltered_starts(text: Str) -> Set<Size> {
 }
 
 // Leaves off the answer's length, such as (5), (3,4) or (4-2), if the text ends with one.
-fn without_length(text: Str) -> Str {
+pub fn without_length(text: Str) -> Str {
   (trimmed, _) = unicode.split_suffix_where(text, is_spacing)
   unclosed = trimmed.strip_suffix(")") else return text
   (rest, _) = unicode.split_suffix_where(
