@@ -71,3 +71,31 @@ test "a revision leaves an added length alone, and treats the rest of the clue a
   expect renumbering.update_text(added, moves)
     == renumbering.update_text(clue, moves) + added[clue.size..]
 }
+
+test "a length is right if its numbers add up to the answer's" {
+  length = each("(6)", "(4-2)", "(3,3)", "(1, 2-3)", "( 3 3 ) ", "(4\u{2013}2)", "(0,6,)", "(006)")
+  expect not has_wrong_length("Top 10 (2) {length}", "BOWELS")
+  expect has_wrong_length("Top 10 (2) {length}", each("BOWEL", "BOWELED"))
+}
+
+test "brackets with no number or a huge one are a wrong length" {
+  length = each(
+    "()",
+    "(-)",
+    "(8-2)",
+    "(18446744073709551622)",
+    "(6,99999999999999999999)",
+    "(9223372036854775807,9223372036854775807,8)",
+  )
+  expect has_wrong_length("Depths {length}", "BOWELS")
+}
+
+test "a clue with no length has no wrong one" {
+  expect not has_wrong_length(each("", "Top 10", "Depths (4) below", "Depths (4 wds.)"), "BOWELS")
+}
+
+test "a length may be split in any way" (words: List<(u8, Bool)>, slip: u8) {
+  length = words.map(((size, is_joined)) => "{size}{if is_joined { "-" } else { ", " }}").join("")
+  answer = "A".repeat(words.sum(word => Int(word.0)) + slip % 2)
+  expect has_wrong_length("Clue ({length})", answer) == (slip % 2 == 1)
+}

@@ -2,6 +2,7 @@
 import ./attention { Concern, Fault, is_unwritten }
 import ./escapes { escape }
 import ./flags
+import ./lengths
 import ./offers { Offer, Offers }
 import ./puzzle { Place, Puzzle }
 import ./renumbering
@@ -134,6 +135,21 @@ pub fn of_recall(before: Puzzle, after: Puzzle, offers: Offers) -> Text {
 
 fn offer_lines(place: Place, offer: Offer) -> Text {
   line(place, offer.text) + "    from {offer.draft_name}\n"
+}
+
+// Says how many clues were given a length, and which have one that doesn't fit their answer.
+pub fn of_lengths(before: Puzzle, after: Puzzle) -> Text {
+  var added = 0, wrong = ""
+  for at, entry in after.grid.entries {
+    clue = after.clues[at]
+    if clue != before.clues[at] { added += 1 }
+    if lengths.has_wrong_length(clue, entry.answer) {
+      wrong.add(line(:clue(entry), clue))
+      wrong.add("    the answer's length is {entry.answer.size}\n")
+    }
+  }
+
+  "Lengths added: {added}.\n\n" + section("Check these lengths", wrong)
 }
 
 pub fn of_concerns(concerns: [Concern]) -> Text {

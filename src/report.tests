@@ -106,3 +106,21 @@ test "a text that a recall replaces is shown whole, on one line" {
   expect recall_report(before, [puzzle_of("ON", [""], About { notes: "Old" })], [:notes])
     .ends_with("Replaced:\n" + `  Notes: A\nB\u{1b}: ` + "long ".repeat(1000) + "end\n\n")
 }
+
+test "adding lengths counts the clues that changed, and lists the wrong ones in the grid's order" {
+  before = puzzle_of(
+    "CAT#ON A#O##E BO[WEL]S#T",
+    ["Mouser", "Ta\nxi (4) ", "", "Lit (1,1)", "Trap", "Depths (4)"],
+    About { title: "Armada (1588)", notes: "Easy (1)" },
+  )
+
+  expect of_lengths(before, lengths.add(before))
+    == "Lengths added: 2.\n\nCheck these lengths:\n"
+      + "  1 Down CAB: Ta\\nxi (4)\n    the answer's length is 3\n"
+      + "  5 Across BOWELS: Depths (4)\n    the answer's length is 6\n\n"
+}
+
+test "a length that was just added is never listed" (sketch: Sketch) {
+  before = samples.clued(sketch.grid())
+  expect of_lengths(before, lengths.add(before)) == "Lengths added: {before.clues.size}.\n\n"
+}
