@@ -3,6 +3,7 @@ import cli
 import io
 import ./grid { Grid }
 import ./grid_text
+import ./lengths
 import ./offers { Draft, Offers }
 import ./puz
 import ./puz_file
@@ -164,6 +165,20 @@ fn load_drafts(files: [cli.File], puzzle_file: cli.File, ignores_checksums: Bool
   }
 
   drafts
+}
+
+pub data Change { before: Puzzle, after: Puzzle }
+
+// Adds the answers' lengths to a puzzle's clues, in place.
+pub fn add_lengths(file: cli.File, ignores_checksums: Bool) -> Change {
+  var done: Change? = none
+  update_texts(file, ignores_checksums, before => {
+    after = lengths.add(before)
+    done = Change { before, after }
+    if after == before { none } else { after }
+  })
+
+  done else panic("an update that succeeds has called its function")
 }
 
 fn find_place(file: cli.File, puzzle: Puzzle, name: Str) -> Place {

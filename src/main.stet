@@ -28,7 +28,8 @@ type Command =
   | clue(puzzle: cli.File, place: Text, text: cli.AnyText)
   // bring back clues from earlier drafts, which are named oldest first
   | recall(puzzle: cli.File, drafts: Drafts, Recall)
-  | check(puzzle: cli.File)  // list the clues that need attention
+  | lengths(puzzle: cli.File)  // put each answer's length after its clue
+  | check(puzzle: cli.File)    // list the clues that need attention
 
 data Build {
   out: cli.File,  // the .puz file to write
@@ -132,6 +133,10 @@ fn run(options: Options) -> Outcome {
     :recall(file, drafts, recall) => {
       done = files.recall_texts(file, drafts, recall.taken, options.ignore_checksums)
       verdict(done.after, preface: report.of_recall(done.before, done.after, done.offers))
+    }
+    :lengths(file) => {
+      done = files.add_lengths(file, options.ignore_checksums)
+      verdict(done.after, preface: report.of_lengths(done.before, done.after))
     }
     :check(file) => verdict(files.load_puzzle(file, options.ignore_checksums))
   }
