@@ -121,6 +121,20 @@ run(1, "build", "grid.txt", "-o", "grid.puz")
 assert run(0, "recall", "grid.puz", "b.puz", "a.puz", "c.puz").count("from a.puz") == len(clues)
 assert read_puz("grid.puz") == (rows, clues)
 
+# Every clue gets its length, once.
+for added in (len(clues), 0):
+    assert run(0, "lengths", "grid.puz").startswith(f"Lengths added: {added}.\n\nFinished")
+    assert read_puz("grid.puz") == (rows, [f"{c} ({len(e[2])})" for c, e in zip(clues, before)])
+
+# If they're all wrong, each is listed.
+with open("a.txt") as original, open("wrong.txt", "w") as file:
+    file.write(re.sub(r"Clue N.*", r"\g<0> (1,2)", original.read()))
+run(0, "build", "wrong.txt", "-o", "wrong.puz")
+report = run(0, "lengths", "wrong.puz")
+assert re.findall(r"^  (.*): Clue N.*\n    the answer's length is (.*)", report, re.MULTILINE) == [
+    (f"{label} {answer}", str(len(answer))) for label, _, answer in before
+]
+
 
 def write_rebus_puz(path, keys, rebus):
     """Writes the largest grid with no black squares, and the rebus wherever `keys` has a 1."""
@@ -149,6 +163,7 @@ for part in ("1é", "1 ", "1-", "[1", "1, ", "a-", " ", "1,", ",111", "(1", "\u0
     with open("long.txt", "w", encoding="utf-8") as file:
         print("Grid:", "AT", "Across:", f"1. x{part * 500_000}; 1 Across", sep="\n", file=file)
     assert run(0, "build", "long.txt", "-o", "long.puz", "--replace").startswith("Finished")
+    assert run(0, "lengths", "long.puz").startswith("Lengths added: 1.\n\nFinished")
 
 # A megabyte of bare numbers, of which only those in the answer's length are left alone.
 for part in ("1 ", "1,", "1-"):
@@ -156,6 +171,7 @@ for part in ("1 ", "1,", "1-"):
     with open("bare.txt", "w") as file:
         print("Grid:", "AT", "Across:", f"1. {numbers}({numbers})", sep="\n", file=file)
     run(0, "build", "bare.txt", "-o", "bare.puz", "--replace")
+    assert f"({numbers})\n    the answer's length is 2\n" in run(0, "lengths", "bare.puz")
     report = run(1, "revise", "bare.puz", "--set", "r1c1=I", "-o", "d.puz", "--replace")
     assert f"AT: {numbers.replace('1', '[1?]')}({numbers})\n" in report
 
