@@ -171,6 +171,22 @@ pub data Change { before: Puzzle, after: Puzzle }
 
 // Adds the answers' lengths to a puzzle's clues, in place.
 pub fn add_lengths(file: cli.File, ignores_checksums: Bool) -> Change {
+  // What's saved is the puzzle that was read, with its lengths.
+  claim before lengths.add(original) { puz.to_puzzle returned original }
+  claim before puz_file.encode(saved) {
+    last lengths.add returned added and puz.has_texts_of(saved, added)
+  }
+
+  claim if succeeds {
+    last lengths.add(original) returned added
+      and result.before == original
+      and result.after == added
+  }
+
+  claim if succeeds and result.after != result.before {
+    last puz_file.encode(saved) returned _ and puz.has_texts_of(saved, result.after)
+  }
+
   var done: Change? = none
   update_texts(file, ignores_checksums, before => {
     after = lengths.add(before)

@@ -3,7 +3,26 @@ import ./attention { is_unwritten }
 import ./mentions
 import ./puzzle { Puzzle }
 
+// The clue has gained one space and the answer's length in round brackets, and nothing else.
+spec fn has_gained_length(was: Str, now: Str, answer: Str) -> Bool {
+  now.bytes == was.bytes + " (".bytes + signed_decimal(answer.size) + ")".bytes
+}
+
 pub fn add(puzzle: Puzzle) -> Puzzle {
+  claim result.grid == puzzle.grid and result.about == puzzle.about
+  claim every at, was in puzzle.clues {
+    if is_unwritten(was) or mentions.without_length(was) != was {
+      result.clues[at] == was
+    } else {
+      has_gained_length(was, result.clues[at], puzzle.grid.entries[at].answer)
+    }
+  }
+
+  // A missing clue is never hidden.
+  claim every at, was in puzzle.clues {
+    if is_unwritten(was) { is_unwritten(result.clues[at]) }
+  }
+
   clues = List.filled_by(puzzle.clues.size, at => {
     with_length(puzzle.clues[at], puzzle.grid.entries[at].answer)
   })
@@ -11,8 +30,19 @@ pub fn add(puzzle: Puzzle) -> Puzzle {
   Puzzle(puzzle.about, puzzle.grid, clues)
 }
 
+pub proof fn changes_nothing_twice(puzzle: Puzzle) { claim add(add(puzzle)) == add(puzzle) }
+
 // A blank clue stays blank, since a length alone would pass for a written clue.
 fn with_length(clue: Str, answer: Str) -> Text {
+  claim if is_unwritten(clue) or mentions.without_length(clue) != clue {
+    result == clue
+  } else {
+    has_gained_length(clue, result, answer)
+  }
+
+  claim result == clue or mentions.is_bracketed_number(result.bytes[clue.size + 1..])
+  claim result == clue or mentions.without_length(result) != result
+
   if is_unwritten(clue) or length_of(clue) is not none { clue } else { "{clue} ({answer.size})" }
 }
 

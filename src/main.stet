@@ -94,7 +94,8 @@ fn run(options: Options) -> Outcome {
   claim before verdict(judged, _) {
     (every files.save_puzzle(saved, _, _, _) returned _ { saved == judged })
       and (every files.rewrite(_, _, _, _) returned done { done.puzzle == judged })
-      and every files.recall_texts(_, _, _, _) returned done { done.after == judged }
+      and (every files.recall_texts(_, _, _, _) returned done { done.after == judged })
+      and every files.add_lengths(_, _) returned done { done.after == judged }
   }
 
   claim if succeeds and options.command is not :print(_, _) {

@@ -209,14 +209,46 @@ fn sheltered_starts(text: Str) -> Set<Size> {
   starts
 }
 
+pub spec fn is_bracketed_number(text: [u8]) -> Bool {
+  text.size > 2
+    and text[0] == '('
+    and text[text.size - 1] == ')'
+    and every at in 1..text.size - 1 { text[at].is_digit() }
+}
+
 // Leaves off the answer's length, such as (5), (3,4) or (4-2), if the text ends with one.
 pub fn without_length(text: Str) -> Str {
+  claim result.size <= text.size and result.bytes == text.bytes[..result.size]
+  claim every open in 0..text.size {
+    if is_bracketed_number(text.bytes[open..]) { result.size == open }
+  }
+
   (trimmed, _) = unicode.split_suffix_where(text, is_spacing)
   unclosed = trimmed.strip_suffix(")") else return text
   (rest, _) = unicode.split_suffix_where(
     unclosed,
     char => char.is_digit() or char == ',' or is_hyphen(char) or is_spacing(char),
   )
+  prove every open in 0..text.size {
+    if is_bracketed_number(text.bytes[open..]) {
+      text[text.size - 1] == ')' and text[open] == '(' and trimmed.size == text.size
+    }
+  }
+
+  prove every open in 0..text.size {
+    if is_bracketed_number(text.bytes[open..]) {
+      every i in open + 1..text.size - 1 { text[i].is_digit() }
+    }
+  }
+
+  prove every open in 0..text.size {
+    if is_bracketed_number(text.bytes[open..]) { rest.size <= open + 1 }
+  }
+
+  prove every open in 0..text.size {
+    if is_bracketed_number(text.bytes[open..]) { rest.size >= open + 1 }
+  }
+
   rest.strip_suffix("(") else text
 }
 
