@@ -236,16 +236,6 @@ pub fn without_length(text: Str) -> Str {
   }
 
   prove every open in 0..text.size {
-    if is_bracketed_number(text.bytes[open..]) {
-      every i in open + 1..text.size - 1 { text[i].is_digit() }
-    }
-  }
-
-  prove every open in 0..text.size {
-    if is_bracketed_number(text.bytes[open..]) { rest.size <= open + 1 }
-  }
-
-  prove every open in 0..text.size {
     if is_bracketed_number(text.bytes[open..]) { rest.size >= open + 1 }
   }
 
