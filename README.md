@@ -2,7 +2,8 @@
 
 Builds, prints and revises crosswords in Across Lite's `.puz` format. When black squares move, it
 keeps each clue with its answer, updates mentions such as 12 Across, and lists the clues that need
-attention. When an answer comes back, it can recall the clue from an earlier draft.
+attention. When an answer comes back, it can recall the clue from an earlier draft. It can also put each
+answer's length after its clue.
 
 Build it with `stet release -o out/xword`, and put `out` on your PATH.
 
@@ -101,6 +102,35 @@ Running the same `recall` again changes nothing more, with one limit. A hard lin
 skipped, but once the puzzle has been saved, that link is a copy of the old puzzle, and so a draft like
 any other. Repeating a `--take` can then bring the old text back. Symbolic links are always skipped.
 
+## Putting lengths after clues
+
+    xword lengths PUZZLE
+
+This adds one space and the answer's length to each clue, so `Mouser` becomes `Mouser (3)`. It counts
+the answer as it's spelled out, so `BO[WEL]S` is (6), and `See 3 Across` gets its own answer's length.
+Like `clue`, it changes the puzzle in place.
+
+    xword clue small.puz 1A "Mouser (1,3)"
+    xword lengths small.puz
+
+That prints:
+
+    Lengths added: 5.
+
+    Check these lengths:
+      1 Across CAT: Mouser (1,3)
+        the answer's length is 3
+
+    Finished: every answer has a clue, and no mention is flagged.
+
+- A clue that already ends with a length, as [Mentions](#mentions) defines one, stays as it is. It's
+  listed if the numbers don't add up to its answer's length, but that doesn't stop a puzzle being
+  finished.
+- A blank clue stays blank, so that it still needs attention. Run `lengths` again once it's written.
+
+The verdict and the exit code are those that `check` would now give. If no clue changes, the file's
+bytes stay as they are. A file that `check` would refuse is refused, and `--ignore-checksums` applies.
+
 ## A puzzle as text
 
 [examples/small.txt](examples/small.txt) shows the form, which `print` writes too.
@@ -158,6 +188,7 @@ These are proved for every input. The proofs cover runs that finish, and don't r
 | Unless it's taken, a written text changes in a recall only by having every flag that's found turned into a plain number, and a blank title or blank notes don't change. | Finding the flags, that the draft had each flag's number, and that a matching offer is used. Which place `--take` names, and that a taken title or notes gets its offer. |
 | When it exits with 0 or 1, `recall` has printed every written text that it replaced, whole. | How line breaks and control characters are shown, and the rest of the report. |
 | `recall` writes to no path but the puzzle's. Given the same offers and the same `--take`, a second recall changes nothing. | That a second run finds the same offers, which it may not if a draft was a hard link to the puzzle (see above). That the file keeps its grid, a solver's progress and unknown sections, and all of its bytes if no text changes. |
+| `lengths` adds one space and its own answer's length, in round brackets, to each written clue in which it finds no length. It changes no other clue, nor the title, the notes or the credits. Adding lengths to the result changes nothing more. | Which endings count as a length, apart from one number in brackets. Which lengths don't add up, and the report. That the file reads back the same, and keeps its grid, a solver's progress and unknown sections, and all of its bytes if no clue changes. |
 
 Checked on every run: a grid with more than 1,000,000 letters is refused. It's proved that no grid
 gets past that check.
