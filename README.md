@@ -171,29 +171,40 @@ are renumbered too, so read the list of changed mentions.
 
 ## What's proved, and what's tested
 
-These are proved for every input. The proofs cover runs that finish, and don't rule out a panic.
+The rules in the table are proved for every input, though the proofs don't rule out a crash or a run
+that never ends. They all rely on these jobs, which are only tested:
 
-| What's proved | Where the proof stops, and tests take over |
+- **Reading and saving.** That a valid command is accepted, reads the files that you named and saves
+  its result, and that the saved file reads back the same, with its circles and rebuses. Also that
+  `clue`, `recall` and `lengths` keep the grid, a solver's progress and unknown sections, and that
+  `recall` and `lengths` keep every byte if no text changes.
+- **Finding mentions and flags.** That includes which of the three kinds a number is. A mention that's
+  missed can go stale, and an ordinary number that's mistaken for a mention can be renumbered.
+  [REVIEWS.md](REVIEWS.md) has examples of both.
+- **Telling a blank text from a written one.**
+- **Making a text safe to print.** That nothing is lost when its line breaks and control characters
+  are spelled out.
+
+| What's proved | What's only tested, besides those jobs |
 |-|-|
-| A grid's answers are exactly its runs of two or more white squares, spelled out and numbered in reading order. A puzzle has one clue, which may be blank, for each. | Reading the squares from a file or from text, and `build` putting each typed clue at its number. |
-| A revision keeps a clue exactly when its answer is unchanged, and either each grid has that answer once or it's in the same place in a grid of the same size. No clue reaches a different answer, and none overwrites another. The author and the copyright stay as they are. | Making the new grid from `--grid` and `--set`. |
-| `--set` takes a square's circle away only if one of its changes makes that square black. | Reading each change, the letters that it sets, that it adds no circle unasked, that it applies after `--grid`, and saving the circles. |
-| In a kept clue, the title and the notes, each mention that's found and names an answer is written back with that answer's current number, or with a flag. A revision clears no flag, and the text around the mentions isn't changed. | Which numbers are found as mentions, bare ones included, which are left alone, and which of the kinds above each is. The word that's written when Across turns to Down. That the next revision finds the same mentions and flags again. |
-| When it exits with 0 or 1, `revise` has printed every written clue that it set aside, whole and with its answer. | How line breaks and control characters are shown, the old number and the reason that go with it, the count of kept clues, and the list of changed mentions. |
-| A puzzle is called finished, with exit code 0, exactly when no clue is blank and no mention found in a clue, the title or the notes is flagged or, if it's of the first kind, points at nothing. Otherwise each such text is listed. The puzzle that's judged is the one that was passed on to be saved. | What counts as blank, and the reasons that are given. |
-| No command ignores checksums unless it's asked to, and none succeeds or encodes a file to save once the reader has refused its input. | That the reader notices damage. It's tried on every wrong byte and every cut of a small file. NOTES.md lists what the format can't show. |
+| A grid's answers are exactly its runs of two or more white squares, spelled out and numbered in reading order. Each has one clue, which may be blank. | That `build` puts each typed clue at its number. |
+| A revision keeps a clue exactly when its answer is unchanged and can't be mistaken: each grid has it just once, or it's in the same place in a grid of the same size. No clue reaches a different answer, and none overwrites another. The author and the copyright don't change. | Making the new grid from `--grid` and `--set`. |
+| `--set` takes a square's circle away only by making that square black. | Reading each change and setting its letters. That it adds no circle unasked, and applies after `--grid`. |
+| After a revision, each mention that was found and named an answer has that answer's current number, or a flag. No flag is cleared, and the words between mentions don't change. This goes for kept clues, the title and the notes. | The word that's written when Across turns to Down. That the next revision finds the same mentions and flags again. |
+| If `revise` exits with 0 or 1, it has printed every written clue that it set aside, whole and with its answer. The mentions in it are updated as above. | The rest of the report, including the list of changed mentions. |
+| A puzzle is called finished, with exit code 0, exactly when no clue is blank, no mention is flagged, and every mention like `12 Across` names an answer. Otherwise, each clue, title or notes at fault is listed. A command that saves a puzzle gives its verdict on that same puzzle. | The reason that's given under each one. |
+| Every command asks for checksums to be checked, unless you give `--ignore-checksums`. Once a file has been found damaged, the command fails, and makes no new `.puz`. | Noticing the damage, which is tried on every wrong byte and every cut of a small file. Some damage can't be noticed, such as a cut just before the rebuses. NOTES.md lists it. |
 | `revise` overwrites a file only with `--replace`, and only after the system has said that it isn't the original. | That links and other names for the original are recognized. A file that another program swaps in after that check isn't covered. |
-| A puzzle's clues, title, credits and notes go to and from the fields of a `.puz` unchanged. Rewriting one of those texts changes no other. | The file's bytes and checksums, its circles and rebuses, that it reads back the same, and that `clue` rewrites just the place that's named, shows the old text and keeps a solver's progress. |
-| Every text that `recall` writes is one that revising one of its drafts to this grid would put in that place, so no clue reaches a different answer. A clue that's blank or taken gets its offer, if it has one. | That the drafts are the files that were named, less the puzzle itself. Which places have an offer, and which draft wins. |
-| Unless it's taken, a written text changes in a recall only by having every flag that's found turned into a plain number, and a blank title or blank notes don't change. | Finding the flags, that the draft had each flag's number, and that a matching offer is used. Which place `--take` names, and that a taken title or notes gets its offer. |
-| When it exits with 0 or 1, `recall` has printed every written text that it replaced, whole. | How line breaks and control characters are shown, and the rest of the report. |
-| `recall` writes to no path but the puzzle's. Given the same offers and the same `--take`, a second recall changes nothing. | That a second run finds the same offers, which it may not if a draft was a hard link to the puzzle (see above). That the file keeps its grid, a solver's progress and unknown sections, and all of its bytes if no text changes. |
-| `lengths` adds one space and its own answer's length, in round brackets, to each written clue in which it finds no length. It changes no other clue, nor the title, the notes or the credits. Adding lengths to the result changes nothing more. | Which endings count as a length, apart from one number in brackets. Which lengths don't add up, and the report. That the file reads back the same, and keeps its grid, a solver's progress and unknown sections, and all of its bytes if no clue changes. |
+| The clues, title, credits and notes are copied unchanged between a puzzle and the fields of its `.puz`. The step that rewrites one text changes no other. | That `clue` uses that step on the place that you named, and shows the old text. |
+| Every text that `recall` writes is one that revising one of its drafts to this grid would put in that place, so no clue reaches a different answer. A clue that's blank, or taken with `--take`, gets its offer if it has one. | That the puzzle itself is skipped as a draft. Which places have an offer, and which draft wins. |
+| Unless you take it, `recall` changes a written text only by turning all of its flags into plain numbers, and leaves a blank title or blank notes alone. | That the draft had each flag's number, and that a matching offer is used. Which place `--take` names, and that a taken title or notes gets its offer. |
+| If `recall` exits with 0 or 1, it has printed every written text that it replaced, whole. | The rest of the report. |
+| `recall` writes to no path but the puzzle's. Given the same offers and the same `--take`, a second recall changes nothing. | That a second run finds the same offers. It may not if a draft was a hard link to the puzzle (see above). |
+| `lengths` adds one space and its own answer's length, in round brackets, to each written clue in which it finds no length. It changes no other clue, nor the title, the notes or the credits. Doing that again changes nothing more. | Which endings count as a length, though a single number such as `(5)` is proved to. Which lengths don't add up, and the report. |
 
 Checked on every run: a grid with more than 1,000,000 letters is refused. It's proved that no grid
 gets past that check.
 
-Also only tested: that a valid command is accepted and saves its file, `print` and its boxes, saving
-through crashes and beside other runs, and the largest grid, which is 255 by 255. Memory was only
-measured by hand. The files were checked against a reader in test/, but haven't been opened in a
-solving app.
+Also only tested: `print` and its boxes, saving through crashes and beside other runs, and the largest
+grid, which is 255 by 255. Memory was only measured by hand. The files were checked against a reader in
+test/, but haven't been opened in a solving app.
