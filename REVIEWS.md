@@ -64,3 +64,84 @@ README.md or NOTES.md allows each of these, but each could put a wrong clue in p
    Should such a file get a warning?
 6. **A length in another style gets a second one.** `Mouser (3 letters)`, `Mouser (3).` and
    `Mouser (3'1)` each gain ` (3)`, and aren't listed. Should they be?
+
+## 2027-01-07, at 5f5a710
+
+Three more bugs were found, all in which numbers count as mentions. The code hasn't changed since the
+review above, so its two are still open. This one looked where that one didn't.
+
+### What was tried
+- 150 histories of six revisions each on 21 by 21 grids, with `lengths` and `recall` in between. Every
+  clue had mentions of known answers, in 18 styles. Each stayed current or was flagged.
+- About 100,000 clues of random digits, marks and direction words, revised there and back. None caused
+  a panic or came back changed without a flag, and it made no difference when `lengths` was run.
+- About 90 clues by hand, mostly for the words that follow a mention, and texts of 200,000 repeats.
+  None of those took over 2 s.
+- About 40 typed puzzles for `build`, with odd line ends, encodings, escapes, headings and squares.
+  Also `--boxes`, malformed `--set`s and places, and clues that start with a dash.
+- 3,000 damaged files with `--ignore-checksums`. None caused a panic.
+- Saving: 300 runs killed at random, a limit on file size, closed and full output, a dangling link and
+  the longest name. Each file was left whole, and one that's changed in place keeps its permissions.
+- Not tried: files and folders that the user may not write, since this ran as root.
+
+### Bugs
+The first two start from small.puz and moved.txt, made afresh as in the review above.
+
+**1. A plain mention isn't checked or renumbered if the next words start with AC, Down or Across.**
+The grid has no 4 Across.
+
+    xword clue small.puz 1D 'With 4-Across, AC/DC hit'
+
+- Right: `the grid has no 4 Across` and exit code 1, as for `With 4-Across, rock hit`. README.md says
+  that in a finished puzzle every mention like `12 Across` names an answer.
+- Got: `Finished` and exit code 0. `With 99-Across, Down Under greeting` and `99-Across or down, e.g.`
+  are finished too, before and after a revision.
+
+Such a mention is also flagged where README.md says that it gets its target's new number.
+
+    xword clue small.puz 1D 'With 3-Across, AC/DC hit'
+    xword revise small.puz --grid moved.txt -o one.puz
+
+- Right: `With 1-Across, AC/DC hit` and exit code 0.
+- Got: `With [3?]-Across, AC/DC hit` and exit code 1. As the clue for 2 Down, `With 1-Across, AC/DC hit`
+  is even flagged by `--set r2c1=O`, which leaves 1 Across as it was.
+
+**2. A number that ends a paragraph is renumbered if the next paragraph starts with Across or Down.**
+
+    xword clue small.puz notes 'Prize puzzle No. 3\n\nAcross clues each have a misprint'
+    xword revise small.puz --grid moved.txt -o two.puz
+
+- Right: `No. [3?]` and exit code 1. With a blank line after it, the 3 doesn't look like `3 Across` to
+  any reader, and README.md says that any other number is never renumbered.
+- Got: `Prize puzzle No. 1`, under `Mentions changed:`, then `Finished` and exit code 0. With `No. 412`
+  the puzzle can't be finished, since `the grid has no 412 Across`.
+
+**3. A revision can turn a list into thousands, and the next one then lets it go stale.** It takes a
+comma with no space, and a number that passes 99, as it can in a 21 by 21 grid. Here the 1 means 1 Down.
+
+    rows() { printf '%s\n##\n' "$@"; }
+    { printf 'Grid:\nX#\nY#\n##\n'; rows $(seq -w 2 99); } > t0.txt
+    { printf 'X#\nY#\n##\n'; rows AA $(seq -w 2 99); } > t1.txt
+    { rows BB; cat t1.txt; } > t2.txt
+    xword build t0.txt -o t0.puz
+    xword clue t0.puz notes 'See 1,99 Across'
+    xword revise t0.puz --grid t1.txt -o t1.puz
+    xword revise t1.puz --grid t2.txt -o t2.puz
+
+- Right: `See [1?],101 Across`, since 1 Down is now 2 Down. Revising t0.puz straight to t2.txt gives
+  that. What was typed is none of README.md's exceptions, so rules 3 and 7 in NOTES.md cover it.
+- Got: `See 1,100 Across`, and then `See 1,101 Across` with no flag.
+
+### For the owner to decide
+README.md or NOTES.md allows each of these, but each could hurt.
+
+1. **An archive can be taken for a puzzle, and overwritten.** After `tar cf one.tar notes.txt small.puz`,
+   `xword clue one.tar 1A Pet` says `Finished`, and one.tar is now just the puzzle. The notes.txt in it
+   is gone, with no warning, as bytes before the header. `lengths` does the same. Should a command that
+   saves in place keep those bytes, or refuse?
+2. **A range with a direction at each end is renumbered end by end.** With moved.txt,
+   `Read 1-Across through 3-Across` becomes `Read 3-Across through 1-Across`, and the puzzle is
+   finished. Should a range be flagged when the answers in it change?
+3. **The notes can end in a "length", though they have no answer.** With moved.txt, the notes
+   `The theme answers are linked (1, 3, 4)` go stale, unlisted and finished. Should that exception be
+   for clues alone?
