@@ -806,3 +806,18 @@ test "lengths beside another change acts as if one ran after the other" with sce
   other = each("clue a.puz 1A Tom", "lengths a.puz")
   with_puzzle(() => check_concurrent("lengths a.puz", other))
 }
+
+const has_preamble = "it has other data before the puzzle's header, which saving would destroy"
+
+test "an archive that ends with a puzzle is never saved over" with scenarios {
+  command = each("clue one.tar 1A Pet", "lengths one.tar", "recall one.tar one.puz")
+  with_drafts(() => {
+    puzzle = read_file_bytes("now.puz") else panic("it was just built")
+    archive = concat(["notes.txt\u{0}My notes\n\u{0}now.puz\u{0}", puzzle, "\u{0}".repeat(512)])
+    write_file("one.tar", archive)
+    expect run_command(command + each("", " --ignore-checksums"))
+      == refusal("one.tar: {has_preamble}")
+    expect read_file_bytes("one.tar") == archive
+    expect run_command("check one.tar") == run_command("check now.puz")
+  })
+}
