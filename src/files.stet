@@ -210,6 +210,11 @@ fn update_texts(
   change: fn(Puzzle) -> Puzzle? fails Refusal,
 ) {
   io.update(file.path(), contents => {
+    // Nothing that came before the puzzle is lost, such as the rest of an archive.
+    claim if succeeds {
+      contents is some(had) and (result == had or puz_file.starts_with_header(had))
+    }
+
     bytes = contents else fail io.error(file.path(), :missing)
     stored = puz_file.decode(bytes, ignores_checksums)
     puzzle = change(puz.to_puzzle(stored)) else return bytes

@@ -82,6 +82,9 @@ fn verdict(puzzle: Puzzle, preface: Str = "") -> Outcome {
 }
 
 fn run(options: Options) -> Outcome {
+  // A command writes a new puzzle or changes one in place, and each way has its own claims.
+  claim never uses files except [files.read, files.save_puzzle, files.update_texts]
+
   // No command overlooks a wrong checksum unasked, or carries on with a file that it couldn't read.
   claim before puz_file.decode(_, ignores_checksums) {
     ignores_checksums == options.ignore_checksums

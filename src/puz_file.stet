@@ -49,6 +49,11 @@ const header_size = 0x34
 const ordinary_kind = 0x0001
 const diagramless_flag = 0x0400
 
+// A header is two bytes of checksum and then the magic string.
+pub spec fn starts_with_header(bytes: [u8]) -> Bool {
+  bytes.size >= 2 + magic.size and bytes[2..2 + magic.size] == magic.bytes
+}
+
 pub fn decode(bytes: [u8], ignores_checksums: Bool = false) -> File {
   // Some files have other bytes before the header, which begins just before the magic string.
   found = bytes.find_bytes(magic) else fail ReadError.not_a_puzzle
