@@ -36,6 +36,7 @@
     link to the puzzle, which is skipped until the puzzle is saved, and is a draft from then on.
 13. `lengths` changes a clue only by adding its own answer's length at the end.
 14. Running `lengths` again changes nothing more.
+15. A save in place never drops bytes that came before the puzzle's header.
 
 ## Other rules
 - The format is Across Lite's `.puz`.
@@ -65,9 +66,11 @@
 - A clue is blank if it has only spaces, control characters and others that can't be seen.
 - A clue that's set aside is printed and stays in the original. The revised file doesn't hold it.
 - A revision starts unsolved: it leaves out a solver's letters, marks and timer, and any section that
-  the program doesn't know. `clue`, `recall` and `lengths` keep them. None of the four keeps any bytes
-  before the file's header, but a `recall` or `lengths` that changes no text leaves every byte, even a
-  wrong checksum.
+  the program doesn't know. `clue`, `recall` and `lengths` keep them. A revision also leaves out any
+  bytes before the original's header. A `recall` or `lengths` that changes no text leaves every byte,
+  even a wrong checksum.
+- `clue` always saves, so it refuses a file with bytes before its header even if the text is the same.
+  `--replace` still overwrites such a file with the output of `build` or `revise`.
 - `recall` skips a draft only if it's the same file as the puzzle. A copy is a draft like any other. If
   every draft is skipped, there's nothing to recall, and that isn't an error.
 - A flag's spot in a draft's text is found by counting runs of digits, and only the number there is

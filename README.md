@@ -51,6 +51,10 @@ that point. `(U)` adds a circle, and `#` takes it away with the square. To take 
 `build` and `revise` never overwrite their inputs, and overwrite another file only with `--replace`.
 `clue` changes its file in place, and takes `title` or `notes` as well as a clue's number.
 
+`clue`, `recall` and `lengths` refuse to save over a file that has anything before the puzzle's header,
+such as an archive, even with `--ignore-checksums`. Such a file can still be read, and a `recall` or
+`lengths` that changes no text leaves it as it is.
+
 | Exit code | Meaning |
 |-|-|
 | 0 | The puzzle is finished, or `print` has printed it. |
@@ -195,6 +199,7 @@ that never ends. They all rely on these jobs, which are only tested:
 | A puzzle is called finished, with exit code 0, exactly when no clue is blank, no mention is flagged, and every mention like `12 Across` names an answer. Otherwise, each clue, title or notes at fault is listed. A command that saves a puzzle gives its verdict on that same puzzle. | The reason that's given under each one. |
 | Every command asks for checksums to be checked, unless you give `--ignore-checksums`. Once a file has been found damaged, the command fails, and makes no new `.puz`. | Noticing the damage, which is tried on every wrong byte and every cut of a small file. Some damage can't be noticed, such as a cut just before the rebuses. NOTES.md lists it. |
 | `revise` overwrites a file only with `--replace`, and only after the system has said that it isn't the original. | That links and other names for the original are recognized. A file that another program swaps in after that check isn't covered. |
+| `clue`, `recall` and `lengths` change a file only if it starts with a puzzle's header, so nothing that came before one is lost. | The refusal's exit code and message, and that such a file can still be read. |
 | The clues, title, credits and notes are copied unchanged between a puzzle and the fields of its `.puz`. The step that rewrites one text changes no other. | That `clue` uses that step on the place that you named, and shows the old text. |
 | Every text that `recall` writes is one that revising one of its drafts to this grid would put in that place, so no clue reaches a different answer. A clue that's blank, or taken with `--take`, gets its offer if it has one. | That the puzzle itself is skipped as a draft. Which places have an offer, and which draft wins. |
 | Unless you take it, `recall` changes a written text only by turning all of its flags into plain numbers, and leaves a blank title or blank notes alone. | That the draft had each flag's number, and that a matching offer is used. Which place `--take` names, and that a taken title or notes gets its offer. |

@@ -218,6 +218,10 @@ fn update_texts(
     bytes = contents else fail io.error(file.path(), :missing)
     stored = puz_file.decode(bytes, ignores_checksums)
     puzzle = change(puz.to_puzzle(stored)) else return bytes
+    if puz_file.header_start(bytes) > 0 {
+      fail refusal(file, "it has other data before the puzzle's header, which saving would destroy")
+    }
+
     puz_file.encode(puz_file.File {
       ..stored,
       title: puzzle.about.title,

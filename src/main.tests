@@ -821,3 +821,22 @@ test "an archive that ends with a puzzle is never saved over" with scenarios {
     expect run_command("check one.tar") == run_command("check now.puz")
   })
 }
+
+test "one byte before the header is enough to refuse clue, even with the same text" with scenarios {
+  with_puzzle(() => {
+    bytes = concat([each("\u{0}", "\n"), read_file_bytes("a.puz") else panic("it was just built")])
+    write_file("a.puz", bytes)
+    expect run_command("clue a.puz 1A Pet") == refusal("a.puz: {has_preamble}")
+    expect read_file_bytes("a.puz") == bytes
+  })
+}
+
+test "a puzzle in an archive can still be revised, or recalled from" with scenarios {
+  with_puzzle(() => {
+    write_file("one.tar", concat(["notes", read_file_bytes("a.puz") else panic("it was built")]))
+    expect run_command("revise one.tar --set r2c2=# -o b.puz").exit_code == 0
+    expect read_file_bytes("b.puz") == read_file_bytes("a.puz")
+    expect run_command("clue b.puz 1A ' '").exit_code == 1
+    expect run_command("recall b.puz one.tar").exit_code == 0
+  })
+}

@@ -54,12 +54,17 @@ pub spec fn starts_with_header(bytes: [u8]) -> Bool {
   bytes.size >= 2 + magic.size and bytes[2..2 + magic.size] == magic.bytes
 }
 
-pub fn decode(bytes: [u8], ignores_checksums: Bool = false) -> File {
-  // Some files have other bytes before the header, which begins just before the magic string.
+// Some files have other bytes before the header, which `decode` passes over.
+pub fn header_start(bytes: [u8]) -> Size {
+  claim if succeeds { result <= bytes.size and starts_with_header(bytes[result..]) }
+
   found = bytes.find_bytes(magic) else fail ReadError.not_a_puzzle
   if found < 2 { fail ReadError.not_a_puzzle }
+  found - 2
+}
 
-  var input = cursor.new(bytes[found - 2..])
+pub fn decode(bytes: [u8], ignores_checksums: Bool = false) -> File {
+  var input = cursor.new(bytes[header_start(bytes)..])
   read_file(edit input, ignores_checksums) catch cursor.Error(_) { fail ReadError.cut_short }
 }
 
