@@ -300,3 +300,8 @@ test "a sheltered number before a list's direction is judged in that one alone" 
   expect updated("Pay 2,500 down; é2, 1 Down") == "Pay 2,500 down; é2, 1 Down"
   expect updated("Pay 3,500 down; é3, 1 Down") == "Pay [3?],500 down; é[3?], 1 Down"
 }
+
+test "a number in a name isn't renumbered, whichever hyphen joins it on" {
+  hyphen = each("\u{2010}", "\u{2011}", "\u{2013}")
+  expect updated("U{hyphen}2 or 3-Across, e.g.") == "U{hyphen}[2?] or 2-Across, e.g."
+}
