@@ -117,6 +117,15 @@ test "the pieces of a clue make up all of it" (tokens: List<Token>, other: Text)
   expect format(parse(text)) == text
 }
 
+test "every hyphen is read as the ASCII one, wherever it stands" (
+  lead: List<Token>,
+  rest: List<Token>,
+) {
+  middle = each("", "-1 and 2 Across", "-See 1 down", "1- and 2-Down", "1-Across, -Down", " (1-2)")
+  text = clue_of(lead) + middle + clue_of(rest)
+  expect found(text.replace("-", each("\u{2010}", "\u{2011}", "\u{2013}"))) == found(text)
+}
+
 test "two directions are read as both, however each is spelled and they're joined" {
   (one, other) = each(("Across", "Down"), ("Down", "Across"), ("Acrosses", "Dn"), ("Dn", "Ac"))
   first = each(one, one.lower_ascii(), one.upper_ascii())
