@@ -166,7 +166,12 @@ That last rule leaves these alone:
 Some of these are still flagged where they read as a mention: after `See`, as in `See 50%`, or in a
 list with a direction or an earlier flag, as in `3,500 down` or `[2?] or 50%`.
 
-The rule has limits. Some ordinary numbers get flagged, so you may have to retype `Apollo 13`. A number
+These rules settle what a text could mean in two ways:
+
+- **Hyphens.** A non-breaking hyphen, U+2010 and an en dash are all read as `-` is. So the 2 in
+  `U‑2 or 4-Down` is never renumbered, and nor is the one in `Pun – 2 and 4 Down`.
+
+The rules have limits. Some ordinary numbers get flagged, so you may have to retype `Apollo 13`. A number
 that's spelled out, as in `Twelve Across`, isn't seen, so check those yourself.
 
 A flag is written into the text, as in `[12?] Across`, and stays until you rewrite that clue or

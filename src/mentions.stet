@@ -471,7 +471,7 @@ fn shares_direction(links: [Link], at: Size, lead: Str) -> Bool {
 fn word_before(before: Str) -> Text {
   (rest, _) = unicode.split_suffix_where(before, is_spacing)
   if rest.ends_with(".") or rest.ends_with("#") { return rest.last_bytes(1) }
-  (_, word) = unicode.split_suffix_where(rest, char => unicode.is_letter(char) or char == '-')
+  (_, word) = unicode.split_suffix_where(rest, char => unicode.is_letter(char) or is_hyphen(char))
   word.lower_ascii()
 }
 
