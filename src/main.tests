@@ -403,6 +403,14 @@ test "revise flags and lists bare numbers whose answers have moved" with scenari
   })
 }
 
+test "thousands before a mention don't stop a puzzle being finished" with scenarios {
+  with_puzzle(() => {
+    amount = each("1,500", "$1,500", "1,000,500")
+    expect run_command("clue a.puz 1A 'Like {amount} or 3-Across'")
+      == CommandResult { stdout: "Replaced:\n  1 Across CAT: Pet\n\n" + finished }
+  })
+}
+
 const circled = "Title: 3D Special\nGrid:\nCAT#ON\n(A)#O##(E)\nBO(WEL)S#T\n"
   + "Across:\n1. U2's 3rd mouser (3)\n3. Not 4% off (1,1)\n5. Depths of 2,000 leagues (4-2)\n"
   + "Down:\n1. Ride for $4 at 3:10 (3)\n2. Dryer, 2.5 feet long, for 003\n4. Trap for 5 (1, 2)\n"

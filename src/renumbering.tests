@@ -305,3 +305,20 @@ test "a number in a name isn't renumbered, whichever hyphen joins it on" {
   hyphen = each("\u{2010}", "\u{2011}", "\u{2013}")
   expect updated("U{hyphen}2 or 3-Across, e.g.") == "U{hyphen}[2?] or 2-Across, e.g."
 }
+
+test "thousands before a mention are flagged, or left alone if they can't be a list" {
+  expect updated("Like 2,500 or 3-Across") == "Like [2?],500 or 2-Across"
+  expect updated("Like [2?],500 or 3-Across") == "Like [2?],500 or 2-Across"
+  amount = each("1,500", "2,000", "$2,500")
+  expect updated("Like {amount} or 3-Across") == "Like {amount} or 2-Across"
+}
+
+test "a list that a revision turns into thousands doesn't go stale in the next" {
+  var moves = Moves()
+  moves[across(99)] = across(100)
+  expect update_text("See 1,99 Across", moves) == "See 1,100 Across"
+
+  moves = Moves()
+  moves[down(1)] = down(2)
+  expect update_text("See 1,100 Across", moves) == "See [1?],100 Across"
+}
