@@ -237,8 +237,7 @@ test "no mark beside a number hides it, unless it makes a price or a percentage"
 // What a revision may do to a label. An unused one named no answer in the old grid.
 type Fate = unused | kept | renumbered | turned | unmatched
 
-test "a bare number is flagged exactly when either of its answers is disturbed" {
-  fates = [(across(47), each(Fate.all)), (down(47), each(Fate.all))]
+fn moves_of(fates: [(Label, Fate)]) -> Moves {
   var moves = Moves()
   for (label, fate) in fates {
     match fate {
@@ -250,6 +249,12 @@ test "a bare number is flagged exactly when either of its answers is disturbed" 
     }
   }
 
+  moves
+}
+
+test "a bare number is flagged exactly when either of its answers is disturbed" {
+  fates = [(across(47), each(Fate.all)), (down(47), each(Fate.all))]
+  moves = moves_of(fates)
   text = "47: with 47, see also 47; see #47; Across 47; 47 (Across); 47-Acr.; <i>47</i>-Across; "
     + "47 A; Catch-47; 47's partner; 1, 47 and 47; 47-47; 47,47; (47) or 47"
   is_current = fates.all(((_, fate)) => fate is :unused | :kept)
@@ -321,4 +326,91 @@ test "a list that a revision turns into thousands doesn't go stale in the next" 
   moves = Moves()
   moves[down(1)] = down(2)
   expect update_text("See 1,100 Across", moves) == "See [1?],100 Across"
+}
+
+// One group of some thousands, and what a revision does to the answers that have its number.
+data Group { is_flagged: Bool, across: Fate, down: Fate }
+
+fn shown(number: Int, is_flagged: Bool) -> Text {
+  if is_flagged { "[{number}?]" } else { "{number}" }
+}
+
+// No token has a digit above 3.
+test "each group of thousands in a list is treated as a bare number, whatever is flagged" (
+  lead: List<Token>,
+  groups: [Group; 3],
+  rest: List<Token>,
+) {
+  numbers: List<Int> = each([4, 500], [47, 500, 600], [470, 500])
+  var fates = List<(Label, Fate)>(), before = List<Text>(), after = List<Text>()
+  for at, number in numbers {
+    group = groups[at]
+    fates.extend([(across(number), group.across), (down(number), group.down)])
+    is_current = group.across is :unused | :kept and group.down is :unused | :kept
+    before.push(shown(number, group.is_flagged))
+    after.push(shown(number, group.is_flagged or not is_current))
+  }
+
+  ending =
+    each(" Across", "-Down", "D", " down", " or 1-Across", "- and 1 Down", ", 1 and 2 Across")
+  text = "{clue_of(lead)} {before.join(",")}{ending} {clue_of(rest)}"
+  expect update_text(text, moves_of(fates)).contains(" {after.join(",")}{ending[..1]}")
+}
+
+test "thousands that can't be a list are left alone, wherever a direction follows" (
+  lead: List<Token>,
+  fate: Fate,
+  rest: List<Token>,
+) {
+  amount = each("$4,500", "€4,500,500", "4,000", "4,050,500", "4,500,000")
+  ending = each(" Across", "D", " or 1-Across", " or [1?]-Across", "- and 1 Down")
+  moves = moves_of([(across(4), fate), (down(4), fate), (across(500), fate), (down(500), fate)])
+  expect update_text("{clue_of(lead)} pay {amount}{ending} {clue_of(rest)}", moves)
+    .contains(" pay {amount}{ending[..1]}")
+}
+
+// One of a grid's five answers in this direction, once their numbers have been passed along this
+// far.
+fn shifted_label(direction: Direction, answer: Int, shifts: [Int; 2]) -> Label {
+  numbers = if direction is :across { [4, 99, 100, 101, 1000] } else { [6, 98, 200, 201, 2000] }
+  Label { number: numbers[(answer + shifts[Int(direction)]) % 5], direction }
+}
+
+// This follows each answer itself, with no help from `mentions.parse`.
+test "a list with bare commas stays current or flagged as its numbers change size" {
+  lead = each("See ", "At ", "U2,", "$5,", "5,000,", "007,")
+  (ending, leading) = each(
+    (" or 7-Across", Direction.across),
+    ("- and 7 Across", Direction.across),
+    (" Across", Direction.across),
+    (" Across", Direction.down),  // Only the last number of this list is sure to be an Across one.
+  )
+
+  var listed = List.filled_by(each(0..3), at => (leading, if at == 0 { each(0..5) } else { 2 }))
+  listed.push((:across, each(0..5)))
+  var shifts = [0, 0]
+  typed = listed.map(((direction, answer)) => shifted_label(direction, answer, shifts).number)
+
+  // After an amount, groups of three digits are more of it, which README.md leaves alone.
+  if lead is "$5," | "5,000," | "007," and typed.all(number => 100 <= number <= 999) { return }
+
+  var text = lead + typed.map(number => "{number}").join(",") + ending
+  for (shifted, step) in [(Direction.across, each(1..5)), (:down, 1), (:across, 1)] {
+    was = shifts
+    shifts[Int(shifted)] += step
+    var moves = Moves()
+    moves[across(7)] = across(7)
+    for direction in Direction.all {
+      for answer in 0..5 {
+        moves[shifted_label(direction, answer, was)] = shifted_label(direction, answer, shifts)
+      }
+    }
+
+    text = update_text(text, moves)
+    numbers = text[lead.size..text.size - ending.size].split(',').list()
+    for at, (direction, answer) in listed {
+      current = shifted_label(direction, answer, shifts).number
+      expect numbers[at].ends_with("?]") or numbers[at] == "{current}"
+    }
+  }
 }
