@@ -23,7 +23,7 @@
      between two clues is one, and so are zeros over both the body and the checksum of a section.
    - More than one wrong byte in the name of the circles' section, or a wrong byte in each of the
      rebuses' two names, if the names are still printable.
-7. After a revision, a number in digits that could have named an answer is current or flagged,
+7. After any number of revisions, a number in digits that could have named an answer is current or flagged,
    unless it's one of the exceptions in README.md.
 8. Those exceptions never stop a mention from being renumbered or flagged. Only a mention of
    README.md's first kind ever has its digits changed.
@@ -37,6 +37,7 @@
 13. `lengths` changes a clue only by adding its own answer's length at the end.
 14. Running `lengths` again changes nothing more.
 15. A save in place never drops bytes that came before the puzzle's header.
+16. A revision never changes the digits of thousands.
 
 ## Other rules
 - The format is Across Lite's `.puz`.
@@ -52,6 +53,10 @@
 - Digits on both sides of a full stop or a colon are a decimal or a time, even in `3:1`. `.45` and
   `$.50` are decimals too, but `No.45` isn't.
 - Digits that are joined by commas are thousands only if they all fit, so `98,99,100` is three numbers.
+  A flag counts as its digits. Thousands can't be a list if they're a price or a group starts with 0,
+  so the 100 in `U2,100 Across` can be flagged. `See 1,000` still can be too, as it follows `See`.
+- A mention that commas alone join to an earlier price, or to digits that start with 0, is flagged if
+  its number would come to have three digits. That keeps rule 7, since it could then pass for thousands.
 - If a list's direction might be ordinary words, as in `3 and 4 down`, only the last number counts as
   having it. The others are judged in both directions.
 - A grid holds at most 1,000,000 letters in all, which is 15 in every square of the largest. One with

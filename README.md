@@ -170,6 +170,11 @@ These rules settle what a text could mean in two ways:
 
 - **Hyphens.** A non-breaking hyphen, U+2010 and an en dash are all read as `-` is. So the 2 in
   `U‑2 or 4-Down` is never renumbered, and nor is the one in `Pun – 2 and 4 Down`.
+- **Thousands.** Digits that fit as thousands are never renumbered and needn't name an answer, even
+  once a group is flagged. If they could be part of a list with a direction, each group is flagged as a
+  bare number would be, as in `Like [1?],500 or 1-Across`. `1,000` and `$1,500` can't be lists, and stay
+  alone. So put a space after a list's commas: `See 1,100 Across` can be flagged but isn't renumbered or
+  checked, and `$5,100 Across` isn't seen. A revision flags `$5,99 Across` sooner than turn it into that.
 
 The rules have limits. Some ordinary numbers get flagged, so you may have to retype `Apollo 13`. A number
 that's spelled out, as in `Twelve Across`, isn't seen, so check those yourself.

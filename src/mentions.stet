@@ -9,9 +9,15 @@ pub type Piece = words(Text) | mention(Mention)
 // one direction in "See 12", "Apollo 13" or "12 Across and Down".
 pub data Mention { members: List<Member>, direction: Direction?, word: Text }
 
-// `gap` is the text between this number and the next one, or the direction. A number is sheltered
-// if it's part of a word, an amount or an answer's length.
-pub data Member { number: Int, standing: Standing, is_sheltered: Bool, gap: Text }
+// `gap` is the text between this number and the next one, or the direction.
+pub data Member { number: Int, standing: Standing, setting: Setting, gap: Text }
+
+// What the characters around a number make of it.
+pub data Setting {
+  is_sheltered: Bool,    // It's part of a word, an amount or an answer's length.
+  is_thousands: Bool,    // It's one of the groups in 1,500 or [1?],500.
+  follows_amount: Bool,  // Commas alone join it to an earlier price, or digits that start with 0.
+}
 
 pub type Standing =
   | certain
@@ -77,7 +83,7 @@ pub fn parse(text: Str) -> List<Piece> {
   }
 
   last_direction = last_direction_at(text)
-  sheltered = sheltered_starts(text)
+  settings = read_settings(text)
   var pieces = List<Piece>(), done = 0, at = 0, list_end = 0
   while at < text.size {
     invariant 0 <= done <= at and done <= text.size and written(pieces) == text.bytes[..done]
@@ -87,17 +93,24 @@ pub fn parse(text: Str) -> List<Piece> {
       continue
     }
 
+    // The 500 in $1,500 or 1,000,500 can't begin a list.
+    setting = settings[first.start]
+    if setting.is_thousands and setting.follows_amount and not first.is_flagged {
+      at = first.end
+      continue
+    }
+
     // A list is read just once. If it makes no mention, its numbers are bare, and each stands
     // alone.
     var found: (Mention, Size)? = none
     if at >= list_end {
       (links, last) = read_list(text, first)
       list_end = last.end
-      found = read_mention(text, links, last, sheltered, last.end < last_direction)
+      found = read_mention(text, links, last, settings, last.end < last_direction)
     }
 
-    if found is none and not sheltered.has(at) {
-      bare = member(first, sheltered, is_certain: false, gap: "")
+    if found is none and not setting.is_sheltered {
+      bare = member(first, settings, is_certain: false, gap: "")
       found = (Mention { members: [bare], direction: none, word: "" }, first.end)
     }
 
@@ -177,36 +190,45 @@ fn continues_token(before: Str) -> Bool {
   match before.bytes {
     [.., '0'..='9', '.' | ':'] => true
     [.., byte] if byte.is_letter() or byte.is_digit() => true
-    else => not unicode.split_suffix_where(before, is_currency_sign).1.is_empty()
+    else => ends_with_currency(before)
   }
+}
+
+fn ends_with_currency(text: Str) -> Bool {
+  not unicode.split_suffix_where(text, is_currency_sign).1.is_empty()
 }
 
 fn is_currency_sign(char: Char) -> Bool { unicode.category(char) is :currency_symbol }
 
-// Returns where the sheltered numbers start. Unlike those that `number_at` passes over, one of
-// these can still be made a mention by the words around it, as in "See 50%".
-fn sheltered_starts(text: Str) -> Set<Size> {
+// The setting of each flag and run of digits, by where it starts.
+type Settings = Map<Size, Setting>
+
+// Unlike the numbers that `number_at` passes over, a sheltered one can still be made a mention by
+// the words around it, as in "See 50%".
+fn read_settings(text: Str) -> Settings {
   length_start = without_length(text).size
-  var starts = Set<Size>(), at = 0
+  var settings = Settings(), at = 0
   while at < text.size {
-    if not text[at].is_digit() {
+    first = group_at(text, at) else {
       at += 1
       continue
     }
 
-    groups = digit_groups(text, at)
-    are_all_sheltered = at >= length_start or are_thousands(groups)
+    groups = joined_groups(text, first)
+    is_thousands = are_thousands(groups)
+    var follows_amount = false
     for group in groups {
-      end = at + group.size
-      if are_all_sheltered or shelters_next(text[..at]) or shelters_previous(text[end..]) {
-        starts.add(at)
-      }
-
-      at = end + 1
+      is_sheltered = is_thousands
+        or group.start >= length_start
+        or shelters_next(text[..group.start])
+        or shelters_previous(text[group.end..])
+      settings[group.start] = Setting { is_sheltered, is_thousands, follows_amount }
+      if group.digits[0] == '0' or ends_with_currency(text[..group.start]) { follows_amount = true }
+      at = group.end
     }
   }
 
-  starts
+  settings
 }
 
 pub spec fn is_bracketed_number(text: [u8]) -> Bool {
@@ -242,16 +264,34 @@ pub fn without_length(text: Str) -> Str {
   rest.strip_suffix("(") else text
 }
 
-// Returns the digits that start here, and any more that follow after just a comma.
-fn digit_groups(text: Str, start: Size) -> List<Str> {
-  var end = text.skip(start, digits)
-  while text[end..].bytes is [',', '0'..='9', ..] { end = text.skip(end + 1, digits) }
-  text[start..end].split(',').list()
+// A flag or a run of digits, and the bytes that it takes up.
+data Group { digits: Str, start: Size, end: Size }
+
+fn group_at(text: Str, start: Size) -> Group? {
+  if flag_end(text, start) is some(end) {
+    return Group { digits: text[start + 1..end - 2], start, end }
+  }
+
+  end = text.skip(start, digits)
+  if end > start { Group { digits: text[start..end], start, end } } else { none }
+}
+
+// Returns this group, and any more that follow after just a comma.
+fn joined_groups(text: Str, first: Group) -> List<Group> {
+  var groups: List<Group> = [first], end = first.end
+  while text.get(end) == ',' and group_at(text, end + 1) is some(next) {
+    groups.push(next)
+    end = next.end
+  }
+
+  groups
 }
 
 // They are in 20,000, but not in 3,4 or 98,99,100.
-fn are_thousands(groups: [Str]) -> Bool {
-  groups.size > 1 and groups[0].size <= 3 and groups[1..].all(group => group.size == 3)
+fn are_thousands(groups: [Group]) -> Bool {
+  groups.size > 1
+    and groups[0].digits.size <= 3
+    and groups[1..].all(group => group.digits.size == 3)
 }
 
 // Says whether digits after this text end a word or a decimal, as in é2 or $.50, but not in No.5.
@@ -385,7 +425,7 @@ fn read_mention(
   text: Str,
   links: [Link],
   last: Number,
-  sheltered: Set<Size>,
+  settings: Settings,
   has_later_direction: Bool,
 ) -> (Mention, Size)? {
   proved require is_list_in(text, links, last)
@@ -416,10 +456,10 @@ fn read_mention(
       and written_members(members) == text.bytes[start..start_in(links, last, at)]
 
     is_certain = ending.is_certain and shares_direction(links, at, lead)
-    members.push(member(link.number, sheltered, is_certain, text[link.number.end..link.next_start]))
+    members.push(member(link.number, settings, is_certain, text[link.number.end..link.next_start]))
   }
 
-  members.push(member(last, sheltered, ending.is_certain, text[last.end..ending.start]))
+  members.push(member(last, settings, ending.is_certain, text[last.end..ending.start]))
   (
     Mention { members, direction: ending.direction, word: text[ending.start..ending.end] },
     ending.end,
@@ -443,16 +483,17 @@ fn last_direction_at(text: Str) -> Size {
   0
 }
 
-fn member(number: Number, sheltered: Set<Size>, is_certain: Bool, gap: Str) -> Member {
+fn member(number: Number, settings: Settings, is_certain: Bool, gap: Str) -> Member {
+  setting = settings[number.start]
   standing: Standing = if number.is_flagged {
     :flagged
-  } else if is_certain {
+  } else if is_certain and not setting.is_thousands {
     :certain
   } else {
     :doubtful
   }
 
-  Member { number: number.value, standing, is_sheltered: sheltered.has(number.start), gap }
+  Member { number: number.value, standing, setting, gap }
 }
 
 // The words after which a number begins a list. After others it may end a name, as in "Apollo 13".

@@ -58,12 +58,14 @@ fn update(mention: Mention, moves: Moves) -> Mention {
   }
 
   // A certain mention of nothing is flagged, so that it can't come to name some new answer. One
-  // whose target is matched isn't flagged, unless that has turned and the rest of its list hasn't.
+  // whose target is matched isn't flagged, unless that has turned and the rest of its list hasn't,
+  // or its new number would pass for part of an amount.
   claim every at, was in mention.members {
     if was.standing is :certain and mention.direction is some(direction) {
       (result.members[at].standing is :certain)
         == (moves.get(Label { number: was.number, direction }) is some(some(now))
-          and result.direction == now.direction)
+          and result.direction == now.direction
+          and not would_join_amount(was, now.number))
     }
   }
 
@@ -107,8 +109,10 @@ fn update(mention: Mention, moves: Moves) -> Mention {
   members = List.filled_by(mention.members.size, at => {
     member = mention.members[at]
 
-    // The 3 in "See 3, 4 Down" may be an Across answer, but not the one in "3,500 down".
-    if member.standing is :doubtful and not member.is_sheltered and at + 1 < mention.members.size {
+    // The 3 may be an Across answer in "See 3, 4 Down" or "3,500 down", but not in "é3, 4 Down".
+    is_bare = member.setting.is_thousands
+      or (not member.setting.is_sheltered and at + 1 < mention.members.size)
+    if member.standing is :doubtful and is_bare {
       update_undirected(member, moves)
     } else {
       update_member(member, direction, now, moves)
@@ -118,22 +122,35 @@ fn update(mention: Mention, moves: Moves) -> Mention {
   Mention { members, direction: now, word }
 }
 
-// A number may mean either direction, unless it's certain, is sheltered or has its own.
+// A number may mean either direction, unless it's certain, is sheltered or has its own. A group of
+// thousands always may.
 spec fn may_name(mention: Mention, at: Int, direction: Direction) -> Bool {
   mention.direction is none
     or mention.direction == direction
-    or (0 <= at < mention.members.size - 1
-      and mention.members[at].standing is not :certain
-      and not mention.members[at].is_sheltered)
+    or (mention.members.get(at) is some(member)
+      and member.standing is not :certain
+      and (member.setting.is_thousands
+        or (at < mention.members.size - 1 and not member.setting.is_sheltered)))
 }
 
 // A list has one word for its direction, so that can change only if it suits every number.
 fn have_all_turned(members: [Member], direction: Direction, moves: Moves) -> Bool {
   members.all(member => {
     member.standing is :certain
-      and moves.get(Label { number: member.number, direction }) is some(some(now))
+      and new_label(member, direction, moves) is some(now)
       and now.direction != direction
   })
+}
+
+// Returns what a certain number should now say, or none if it has to be flagged.
+fn new_label(member: Member, direction: Direction, moves: Moves) -> Label? {
+  some(some(now)) = moves.get(Label { number: member.number, direction }) else return none
+  if would_join_amount(member, now.number) { none } else { now }
+}
+
+// "$5,99 Across" mustn't become "$5,100 Across", which the next revision would leave alone.
+fn would_join_amount(member: Member, new_number: Int) -> Bool {
+  member.setting.follows_amount and new_number is 100..=999 and member.number is not 100..=999
 }
 
 // The mention's direction was `direction`, and is now `new_direction`.
@@ -147,8 +164,8 @@ fn update_member(
   match member.standing {
     :flagged => member
     :doubtful => if is_undisturbed(label, moves) { member } else { flag(member) }
-    :certain => match moves.get(label) {
-      some(some(now)) if now.direction == new_direction => Member { ..member, number: now.number }
+    :certain => match new_label(member, direction, moves) {
+      some(now) if now.direction == new_direction => Member { ..member, number: now.number }
       else => flag(member)
     }
   }

@@ -302,8 +302,12 @@ test "every group of thousands is left alone, unless it's part of a mention" {
 }
 
 test "a sheltered number before a list's direction is judged in that one alone" {
-  expect updated("Pay 2,500 down; é2, 1 Down") == "Pay 2,500 down; é2, 1 Down"
-  expect updated("Pay 3,500 down; é3, 1 Down") == "Pay [3?],500 down; é[3?], 1 Down"
+  expect updated("é2, 1 Down") == "é2, 1 Down"
+  expect updated("é3, 1 Down") == "é[3?], 1 Down"
+}
+
+test "a group of thousands before a direction is judged in both" {
+  expect updated("Pay 2,500 down; pay 3,500 down") == "Pay [2?],500 down; pay [3?],500 down"
 }
 
 test "a number in a name isn't renumbered, whichever hyphen joins it on" {
@@ -326,6 +330,14 @@ test "a list that a revision turns into thousands doesn't go stale in the next" 
   moves = Moves()
   moves[down(1)] = down(2)
   expect update_text("See 1,100 Across", moves) == "See [1?],100 Across"
+}
+
+test "a mention after an amount is flagged only where its new number could join that" {
+  var moves = Moves()
+  moves[across(98)] = across(99)
+  moves[across(99)] = each(across(100), down(100))
+  expect update_text("$5,98 Across; $5,99 Across", moves) == "$5,99 Across; $5,[99?] Across"
+  expect update_text("$5, 99 Across", moves).starts_with("$5, 100 ")
 }
 
 // One group of some thousands, and what a revision does to the answers that have its number.
