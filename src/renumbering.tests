@@ -426,3 +426,9 @@ test "a list with bare commas stays current or flagged as its numbers change siz
     }
   }
 }
+
+test "a number that ends a line isn't renumbered by the direction that starts the next" {
+  expect updated("Prize puzzle No. 3\n\nAcross clues") == "Prize puzzle No. [3?]\n\nAcross clues"
+  text = "Prize puzzle No. 412\nAcross clues"
+  expect updated(text) == text
+}
