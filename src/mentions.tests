@@ -126,6 +126,12 @@ test "every hyphen is read as the ASCII one, wherever it stands" (
   expect found(text.replace("-", each("\u{2010}", "\u{2011}", "\u{2013}"))) == found(text)
 }
 
+test "no direction on a later line changes how a line's numbers are read" (tokens: List<Token>) {
+  line = clue_of(tokens) + each("", " 1", " 1-", " é1-", " 1 Across", " 1 Across and", " 1-Across,")
+  next = each("Down", "-Down", "and Down", "; Across")
+  expect found("{line}\n{next}") == found("{line}\nx")
+}
+
 test "two directions are read as both, however each is spelled and they're joined" {
   (one, other) = each(("Across", "Down"), ("Down", "Across"), ("Acrosses", "Dn"), ("Dn", "Ac"))
   first = each(one, one.lower_ascii(), one.upper_ascii())

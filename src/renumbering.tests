@@ -432,3 +432,21 @@ test "a number that ends a line isn't renumbered by the direction that starts th
   text = "Prize puzzle No. 412\nAcross clues"
   expect updated(text) == text
 }
+
+const line_breaks = ["\n", "\r\n", "\r", "\u{b}", "\u{c}", "\u{85}", "\u{2028}", "\u{2029}"]
+
+// Each line is drawn, so the break may fall anywhere in a list. No token has a digit above 3.
+test "a number whose only direction is on a later line is treated as a bare one" (
+  rest_of_line: List<Token>,
+  next_line: List<Token>,
+  fates: [Fate; 2],
+) {
+  numbers = each("47", "47-", "47 and", "47- or 1", "47, 1 and 2")
+  ending = each("Across", " -Down", "D", "1 Across", "and 1-Down", "1- and\n2-Across")
+  undirected = rest_of_line.filter(token => token is :one | :dash | :comma | :conjunction | :space)
+  text = "With {numbers} {clue_of(undirected)}{each(line_breaks)}{clue_of(next_line)}{ending}"
+
+  is_current = fates.all(fate => fate is :unused | :kept)
+  expect update_text(text, moves_of([(across(47), fates[0]), (down(47), fates[1])]))
+    .starts_with("With {shown(47, is_flagged: not is_current)}")
+}
