@@ -37,7 +37,8 @@
 13. `lengths` changes a clue only by adding its own answer's length at the end.
 14. Running `lengths` again changes nothing more.
 15. A save in place never drops bytes that came before the puzzle's header.
-16. A revision never changes the digits of thousands.
+16. A revision never changes the digits of thousands, or of a number whose only direction is on another
+    line.
 
 ## Other rules
 - The format is Across Lite's `.puz`.
@@ -57,6 +58,8 @@
   so the 100 in `U2,100 Across` can be flagged. `See 1,000` still can be too, as it follows `See`.
 - A mention that commas alone join to an earlier price, or to digits that start with 0, is flagged if
   its number would come to have three digits. That keeps rule 7, since it could then pass for thousands.
+- A line break is a line feed, a carriage return, a vertical tab, a form feed, U+0085, U+2028 or U+2029.
+  The part of a list that's on its direction's line is read as a list of its own.
 - If a list's direction might be ordinary words, as in `3 and 4 down`, only the last number counts as
   having it. The others are judged in both directions.
 - A grid holds at most 1,000,000 letters in all, which is 15 in every square of the largest. One with

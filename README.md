@@ -175,6 +175,9 @@ These rules settle what a text could mean in two ways:
   bare number would be, as in `Like [1?],500 or 1-Across`. `1,000` and `$1,500` can't be lists, and stay
   alone. So put a space after a list's commas: `See 1,100 Across` can be flagged but isn't renumbered or
   checked, and `$5,100 Across` isn't seen. A revision flags `$5,99 Across` sooner than turn it into that.
+- **Line breaks.** A direction never reaches back over one. A number before the break is a bare number,
+  unless it has a direction on its own line. So a mention that's split over two lines can be flagged but
+  isn't renumbered or checked, and `12 Across\nand Down` is followed only as 12 Across.
 
 The rules have limits. Some ordinary numbers get flagged, so you may have to retype `Apollo 13`. A number
 that's spelled out, as in `Twelve Across`, isn't seen, so check those yourself.

@@ -82,9 +82,8 @@ pub fn parse(text: Str) -> List<Piece> {
     if piece is :mention(mention) { is_spelled(mention.direction, mention.word) }
   }
 
-  last_direction = last_direction_at(text)
   settings = read_settings(text)
-  var pieces = List<Piece>(), done = 0, at = 0, list_end = 0
+  var pieces = List<Piece>(), done = 0, at = 0, list_end = 0, line_end = 0, last_direction = 0
   while at < text.size {
     invariant 0 <= done <= at and done <= text.size and written(pieces) == text.bytes[..done]
 
@@ -106,6 +105,11 @@ pub fn parse(text: Str) -> List<Piece> {
     if at >= list_end {
       (links, last) = read_list(text, first)
       list_end = last.end
+      if last.end > line_end {
+        line_end = last.end + first_line(text[last.end..]).size
+        last_direction = last.end + last_direction_at(text[last.end..line_end])
+      }
+
       found = read_mention(text, links, last, settings, last.end < last_direction)
     }
 
@@ -330,6 +334,12 @@ fn read_list(text: Str, first: Number) -> (List<Link>, Number) {
     last = next
   }
 
+  // A direction doesn't reach back over a line break, so its own line is a separate list.
+  broken = links.find_last_where(link => has_line_break(text[link.number.end..link.next_start]))
+  if broken is some(at) and read_ending(text, last.end, follows_see: false) is not none {
+    return (links[..at], links[at].number)
+  }
+
   (links, last)
 }
 
@@ -384,6 +394,14 @@ fn skip_one(text: Str, start: Size, is_kind: fn(Char) -> Bool) -> Size {
 
 // Text that's pasted from a page layout has spaces of many widths, and marks that can't be seen.
 fn is_spacing(char: Char) -> Bool { char.is_space() or unicode.is_default_ignorable(char) }
+
+fn is_line_break(char: Char) -> Bool { char is '\n'..='\r' | '\u{85}' | '\u{2028}' | '\u{2029}' }
+
+fn has_line_break(text: Str) -> Bool { text.chars.any(is_line_break) }
+
+fn first_line(text: Str) -> Str {
+  unicode.split_prefix_where(text, char => not is_line_break(char)).0
+}
 
 // Unicode files the swung dash and the minus signs apart from the other dashes.
 fn is_dash(char: Char) -> Bool {
@@ -466,7 +484,7 @@ fn read_mention(
   )
 }
 
-// The first number in "17- but not 23-Across" has a dash that waits for a direction further on.
+// The 17 in "17- but not 23-Across" has a dash that waits for a direction later in its line.
 fn has_loose_dash(text: Str, number: Number) -> Bool {
   end = skip_one(text, number.end, is_dash)
   end > number.end and word_at(text, end).is_empty()
@@ -553,6 +571,7 @@ fn read_ending(text: Str, number_end: Size, follows_see: Bool) -> Ending? {
   gap = read_gap(text, edit start)
   word = word_at(text, start)
   (spelling, direction) = try spelling_of(word)
+  if has_line_break(text[number_end..start]) { return none }
 
   // As in "Is 12 a prime?" or "See 12—a pun".
   is_apart = gap is :spaces | :other_dash or (gap is :spaced_hyphen and follows_see)
@@ -588,6 +607,7 @@ fn end_of_second_direction(text: Str, word_end: Size, first: Spelling) -> Size? 
   _ = read_gap(text, edit at)
   word = word_at(text, at)
   (second, _) = try spelling_of(word)
+  if has_line_break(text[word_end..at]) { return none }
   if second is :initial and first is not :initial { return none }  // "12 Across and a cat"
 
   // A comma is enough in "12-Across, -Down", but not in "12-Across, down the hall".

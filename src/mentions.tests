@@ -30,7 +30,7 @@ test "the usual ways to write a mention are certain" {
     each("12 Across", "See 12-Across.", "(12-across's)", "12 ACROSS", "12 across", "12Across")
   ) == "12A"
   expect found(
-    each("12\u{a0}Across", "12\u{2011}Across", "12\nAcross", "Some 12-Acrosses", "“12–Across”")
+    each("12\u{a0}Across", "12\u{2011}Across", "12\tAcross", "Some 12-Acrosses", "“12–Across”")
   ) == "12A"
   expect found(each("3 Down", "3-down", "See 3 down", "Two 3-Downs")) == "3D"
   expect found("12 Across, 3-Down and 4 Across/5 Down") == "12A 3D 4A 5D"
@@ -40,6 +40,18 @@ test "a list shares its direction" {
   expect found(each("17-, 23- and 45-Across", "Theme of 17, 23, and 45 Across", "17/23/45 Across"))
     == "17A 23A 45A"
   expect found(each("Apollo 1- or 2-Down", "1 & 2 Down", "1-/2-Down", "With 1-, 2-Down")) == "1D 2D"
+}
+
+test "only the numbers on a direction's own line have it" {
+  expect found("12{each("\n", "-\n", "\n-", " \r\n ")}Across") == "12~"
+  expect found(each("17-, 23-\nand 45- or 50-Across", "17,\n23,\n45 and 50 Across"))
+    == "17~ 23~ 45A 50A"
+  expect found(each("12 Across\nand Down", "12 Across,\nDown")) == "12A"
+}
+
+test "a line break changes nothing else" {
+  expect found("See\n12,\n50%") == "12~ 50~"
+  expect found("Route 66 across\nthe U.S.") == "66A~"
 }
 
 test "what might be ordinary words is doubtful" {
