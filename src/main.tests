@@ -411,6 +411,17 @@ test "thousands before a mention don't stop a puzzle being finished" with scenar
   })
 }
 
+test "a mention of nothing is caught when the next words begin like a direction" with scenarios {
+  with_puzzle(() => {
+    clue = "With 4-Across, {each("AC/DC hit", "Down Under greeting")}"
+    expect run_command("clue a.puz 1A '{clue}'") == CommandResult {
+      exit_code: 1,
+      stdout: "Replaced:\n  1 Across CAT: Pet\n\n"
+        + "Needs attention:\n  1 Across CAT: {clue}\n    the grid has no 4 Across\n",
+    }
+  })
+}
+
 const circled = "Title: 3D Special\nGrid:\nCAT#ON\n(A)#O##(E)\nBO(WEL)S#T\n"
   + "Across:\n1. U2's 3rd mouser (3)\n3. Not 4% off (1,1)\n5. Depths of 2,000 leagues (4-2)\n"
   + "Down:\n1. Ride for $4 at 3:10 (3)\n2. Dryer, 2.5 feet long, for 003\n4. Trap for 5 (1, 2)\n"

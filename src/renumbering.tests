@@ -450,3 +450,8 @@ test "a number whose only direction is on a later line is treated as a bare one"
   expect update_text(text, moves_of([(across(47), fates[0]), (down(47), fates[1])]))
     .starts_with("With {shown(47, is_flagged: not is_current)}")
 }
+
+test "a mention is renumbered when the clue's next words begin like a direction" {
+  rest = each("AC/DC hit", "Down Under greeting")
+  expect updated("With 3-Across, {rest}") == "With 2-Across, {rest}"
+}
