@@ -157,3 +157,20 @@ test "other words after a direction don't make a second one" {
   rest = each(" and a cat", " down", ", down the hall", " (down under)", " and Downton", " Down")
   expect found("Put 12-Across{rest}") == "12A"
 }
+
+test "after a comma alone, words that begin with a direction are read like any others" (
+  lead: List<Token>,
+  rest: List<Token>,
+) {
+  mention = "{clue_of(lead)} {each("12-Across", "1 and 12 Down", "12D")}{each(",", ", ")}"
+  word = each(Spelling.all).word(each(Direction.all))
+  more = each("/DC", " Under", "-home", "\u{a0}é") + clue_of(rest)
+  expect found(mention + each(word, word.upper_ascii()) + more) == found("{mention}Rock{more}")
+}
+
+test "a second direction still counts after more than a comma, or if no word follows straight on" {
+  joiner = each(", -", ", \u{2011}", ", - ", ", —", ", (", " and ", ", or ", "/")
+  expect found("12-Across{joiner}Down Under") == "12~"
+  rest = each("", " (5)", ", e.g.", ". Under", "'s partner", " - a pun", "—a pun", "\nUnder")
+  expect found("12 Across, Down{rest}") == "12~"
+}
