@@ -60,6 +60,8 @@
   its number would come to have three digits. That keeps rule 7, since it could then pass for thousands.
 - A line break is a line feed, a carriage return, a vertical tab, a form feed, U+0085, U+2028 or U+2029.
   The part of a list that's on its direction's line is read as a list of its own.
+- A direction leads straight into another word if a letter follows it on the same line, after just
+  spaces, one slash or one hyphen. So it doesn't in `12 Across, Down (5)` or `12 Across, Down - a pun`.
 - If a list's direction might be ordinary words, as in `3 and 4 down`, only the last number counts as
   having it. The others are judged in both directions.
 - A grid holds at most 1,000,000 letters in all, which is 15 in every square of the largest. One with

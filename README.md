@@ -178,6 +178,10 @@ These rules settle what a text could mean in two ways:
 - **Line breaks.** A direction never reaches back over one. A number before the break is a bare number,
   unless it has a direction on its own line. So a mention that's split over two lines can be flagged but
   isn't renumbered or checked, and `12 Across\nand Down` is followed only as 12 Across.
+- **A second direction.** After a comma alone, a direction that leads straight into another word is just
+  the clue's wording, as in `3-Across, AC/DC hit` or `3-Across, Down Under greeting`. It still counts in
+  `12-Across, -Down`, `12 Across, Down` and `12 Across and Down`. So `12 Across, Down are linked` is
+  followed only as 12 Across, unless you put a hyphen before `Down`.
 
 The rules have limits. Some ordinary numbers get flagged, so you may have to retype `Apollo 13`. A number
 that's spelled out, as in `Twelve Across`, isn't seen, so check those yourself.

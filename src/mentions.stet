@@ -610,8 +610,23 @@ fn end_of_second_direction(text: Str, word_end: Size, first: Spelling) -> Size? 
   if has_line_break(text[word_end..at]) { return none }
   if second is :initial and first is not :initial { return none }  // "12 Across and a cat"
 
+  // As in "12-Across, AC/DC hit" or "12-Across, Down Under greeting".
+  end = at + word.size
+  is_comma_alone = text[word_end..at].chars.all(char => char == ',' or is_spacing(char))
+  if is_comma_alone and leads_into_word(text, end) { return none }
+
   // A comma is enough in "12-Across, -Down", but not in "12-Across, down the hall".
-  if has_conjunction or (has_comma and word != word.lower_ascii()) { at + word.size } else { none }
+  if has_conjunction or (has_comma and word != word.lower_ascii()) { end } else { none }
+}
+
+// Another word follows this one on its line, after just spaces, a slash or a hyphen.
+fn leads_into_word(text: Str, word_end: Size) -> Bool {
+  next = max(
+    skip_spaces(text, word_end),
+    skip_one(text, word_end, char => char == '/' or is_hyphen(char)),
+  )
+  (char, _) = text.bytes.decode_char(next) else return false
+  is_visible_letter(char) and not has_line_break(text[word_end..next])
 }
 
 // This is well over the longest direction, so a word that's cut to it can't be taken for one.
