@@ -455,3 +455,9 @@ test "a mention is renumbered when the clue's next words begin like a direction"
   rest = each("AC/DC hit", "Down Under greeting")
   expect updated("With 3-Across, {rest}") == "With 2-Across, {rest}"
 }
+
+test "a number before a spaced hyphen and the word a doesn't go stale" {
+  var moves = Moves()
+  moves[down(4)] = down(2)
+  expect update_text("With 4 - a phrase", moves) == "With [4?] - a phrase"
+}
