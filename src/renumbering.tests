@@ -461,3 +461,19 @@ test "a number before a spaced hyphen and the word a doesn't go stale" {
   moves[down(4)] = down(2)
   expect update_text("With 4 - a phrase", moves) == "With [4?] - a phrase"
 }
+
+// No token has a digit above 3.
+test "a number that a space parts from a lone A or D is treated as a bare one" (
+  lead: List<Token>,
+  dashes: [Bool; 2],
+  rest: List<Token>,
+  fates: [Fate; 2],
+) {
+  (before, after) = (if dashes[0] { "-" } else { "" }, if dashes[1] { "–" } else { "" })
+  gap = before + each(" ", "\u{a0}", "\t", " \u{200b}") + after
+  text = "{clue_of(lead)} 47{gap}{each("a", "A", "d", "D")} {clue_of(rest)}"
+
+  is_current = fates.all(fate => fate is :unused | :kept)
+  expect update_text(text, moves_of([(across(47), fates[0]), (down(47), fates[1])]))
+    .contains(" {shown(47, is_flagged: not is_current)}{gap}")
+}
