@@ -1,9 +1,8 @@
 # Notes
 
 ## Open questions about the spec
-- Should `lengths` give a blank clue its length too? The ticket says "every answer", but a clue of just
-  ` (3)` would count as written. The puzzle could then be called finished with that clue missing, against
-  rule 4, and `recall` would no longer fill it. So a blank clue stays blank, and isn't counted.
+- Is the D in `4A and D` a direction? A space comes between it and the number, but if it weren't one,
+  4 Down could move with no flag, against rule 7. So it counts, and the 4 is judged in both directions.
 
 ## Rules that must always hold
 1. My clue never ends up on a different answer, and is never placed by a guess.

@@ -182,6 +182,9 @@ These rules settle what a text could mean in two ways:
   the clue's wording, as in `3-Across, AC/DC hit` or `3-Across, Down Under greeting`. It still counts in
   `12-Across, -Down`, `12 Across, Down` and `12 Across and Down`. So `12 Across, Down are linked` is
   followed only as 12 Across, unless you put a hyphen before `Down`.
+- **A lone A or D.** It's a direction in `4A` and `4-A`, but not if a space comes anywhere between it and
+  the number. So `With 4 - a phrase` and `4 - D` have a bare number, which is flagged if either of its
+  answers moves. So is the one in `4A and D`.
 
 The rules have limits. Some ordinary numbers get flagged, so you may have to retype `Apollo 13`. A number
 that's spelled out, as in `Twelve Across`, isn't seen, so check those yourself.

@@ -571,10 +571,11 @@ fn read_ending(text: Str, number_end: Size, follows_see: Bool) -> Ending? {
   gap = read_gap(text, edit start)
   word = word_at(text, start)
   (spelling, direction) = try spelling_of(word)
-  if has_line_break(text[number_end..start]) { return none }
+  between = text[number_end..start]
+  if has_line_break(between) { return none }
 
-  // As in "Is 12 a prime?" or "See 12—a pun".
-  is_apart = gap is :spaces | :other_dash or (gap is :spaced_hyphen and follows_see)
+  // As in "Is 12 a prime?", "See 12—a pun" or "With 12 - a phrase".
+  is_apart = gap is :spaces | :other_dash or between.chars.any(char => char.is_space())
   if spelling is :initial and is_apart { return none }
 
   end = start + word.size

@@ -68,7 +68,16 @@ test "a small across is certain where it can't lead on to more words" {
     each("Like 12 across (5)", "12 across, say", "12 across's", "See 12 across now", "12-across is")
   ) == "12A"
   expect found(each("12 - Across is", "12 - across")) == "12A" and found("12 across is") == "12A~"
-  expect found("See 12 - a pun") == "12~" and found("12 - D") == "12D~"
+  expect found("See 12 - a pun") == "12~" and found("12 - D") == "12~"
+}
+
+test "a lone A or D is a direction only with no space before it" {
+  expect found(each("4A", "4-A", "4\u{2011}a")) == "4A~"
+  expect found(each("4 A", "4- A", "4 -A", "4 - a")) == "4~"
+}
+
+test "a second lone direction still counts after a space, so neither answer goes stale" {
+  expect found(each("4A and D", "4-D, A")) == "4~"
 }
 
 test "a long dash may be a pause, so it never makes a mention certain" {
