@@ -357,10 +357,13 @@ test "a reader that goes away ends the tool with 141" with scenarios {
   })
 }
 
-// Builds c.puz from this text, and writes a grid that has the same answers under other numbers.
+// This has the same answers as the example puzzle, under other numbers.
+const moved_grid = "ON#CAT#\n#(E)#A#O#\n#T#BO[WEL]S\n"
+
+// Builds c.puz from this text, and writes that grid to moved.txt.
 fn build_for_moving(text: Str) {
   write_file("c.txt", text)
-  write_file("moved.txt", "ON#CAT#\n#(E)#A#O#\n#T#BO[WEL]S\n")
+  write_file("moved.txt", moved_grid)
   expect run_command("build c.txt -o c.puz") == CommandResult { stdout: finished }
 }
 
@@ -857,5 +860,148 @@ test "a puzzle in an archive can still be revised, or recalled from" with scenar
     expect read_file_bytes("b.puz") == read_file_bytes("a.puz")
     expect run_command("clue b.puz 1A ' '").exit_code == 1
     expect run_command("recall b.puz one.tar").exit_code == 0
+  })
+}
+
+test "numbers that only look like mentions are flagged, there and back" with scenarios {
+  with_puzzle(() => {
+    build_for_moving(
+      "Notes: Prize puzzle No. 3\\n\\nAcross clues each have a misprint\n{small_grid}"
+        + "Across:\n1. With 3-Across, AC/DC hit\n3. U\u{2011}2 or 4-Down, e.g.\n5. With 4 - a phrase\n"
+        + "Down:\n1. Like 1,500 or 3-Across\n2. With 1-Across, Down Under greeting\n4. See 1-Across, -Down\n"
+    )
+    expect run_command("revise c.puz --grid moved.txt -o c2.puz") == CommandResult {
+      exit_code: 1,
+      stdout: """
+        Kept 6 of 6 clues.
+
+        Mentions changed:
+          Notes: Prize puzzle No. [3?]\\n\\nAcross clues each have a misprint
+          3 Across CAT: With 1-Across, AC/DC hit
+          3 Down CAB: Like [1?],500 or 1-Across
+          4 Down TOWEL: With 3-Across, Down Under greeting
+          1 Across ON: U\u{2011}[2?] or 2-Down, e.g.
+          2 Down NET: See [1?]-Across, -Down
+          5 Across BOWELS: With [4?] - a phrase
+
+        Needs attention:
+          Notes: Prize puzzle No. [3?]\\n\\nAcross clues each have a misprint
+            [3?] is flagged, so check what it should point to
+          1 Across ON: U\u{2011}[2?] or 2-Down, e.g.
+            [2?] or 2-Down is flagged, so check what it should point to
+          2 Down NET: See [1?]-Across, -Down
+            [1?]-Across, -Down is flagged, so check what it should point to
+          3 Down CAB: Like [1?],500 or 1-Across
+            [1?],500 or 1-Across is flagged, so check what it should point to
+          5 Across BOWELS: With [4?] - a phrase
+            [4?] is flagged, so check what it should point to
+
+        """,
+    }
+
+    write_file("first.txt", small_grid.trim_prefix("Grid:\n"))
+    expect run_command("revise c2.puz --grid first.txt -o c3.puz") == CommandResult {
+      exit_code: 1,
+      stdout: """
+        Kept 6 of 6 clues.
+
+        Mentions changed:
+          3 Across ON: U\u{2011}[2?] or 4-Down, e.g.
+          1 Across CAT: With 3-Across, AC/DC hit
+          1 Down CAB: Like [1?],500 or 3-Across
+          2 Down TOWEL: With 1-Across, Down Under greeting
+
+        Needs attention:
+          Notes: Prize puzzle No. [3?]\\n\\nAcross clues each have a misprint
+            [3?] is flagged, so check what it should point to
+          1 Down CAB: Like [1?],500 or 3-Across
+            [1?],500 or 3-Across is flagged, so check what it should point to
+          3 Across ON: U\u{2011}[2?] or 4-Down, e.g.
+            [2?] or 4-Down is flagged, so check what it should point to
+          4 Down NET: See [1?]-Across, -Down
+            [1?]-Across, -Down is flagged, so check what it should point to
+          5 Across BOWELS: With [4?] - a phrase
+            [4?] is flagged, so check what it should point to
+
+        """,
+    }
+  })
+}
+
+test "only real mentions have to name an answer" with scenarios {
+  with_puzzle(() => {
+    write_file("moved.txt", moved_grid)
+    write_file(
+      "f.txt",
+      "Notes: Prize puzzle No. 412\\nAcross clues are plain\n{small_grid}"
+        + "Across:\n1. With 4-Across, AC/DC hit\n3. $1,500 or 3-Across\n5. With 99-Across, Down Under greeting\n"
+        + "Down:\n1. Like 1,000 or 3-Across\n2. Catch\u{2013}22 or 4-Down\n4. Size 4-A\n",
+    )
+    expect run_command("build f.txt -o f.puz") == CommandResult {
+      exit_code: 1,
+      stdout: """
+        Needs attention:
+          1 Across CAT: With 4-Across, AC/DC hit
+            the grid has no 4 Across
+          5 Across BOWELS: With 99-Across, Down Under greeting
+            the grid has no 99 Across
+
+        """,
+    }
+
+    expect run_command("revise f.puz --grid moved.txt -o f2.puz") == CommandResult {
+      exit_code: 1,
+      stdout: """
+        Kept 6 of 6 clues.
+
+        Mentions changed:
+          3 Across CAT: With [4?]-Across, AC/DC hit
+          3 Down CAB: Like 1,000 or 1-Across
+          4 Down TOWEL: Catch\u{2013}22 or 2-Down
+          1 Across ON: $1,500 or 1-Across
+          5 Across BOWELS: With [99?]-Across, Down Under greeting
+
+        Needs attention:
+          3 Across CAT: With [4?]-Across, AC/DC hit
+            [4?]-Across is flagged, so check what it should point to
+          5 Across BOWELS: With [99?]-Across, Down Under greeting
+            [99?]-Across is flagged, so check what it should point to
+
+        """,
+    }
+  })
+}
+
+test "a list is renumbered, but not a number with two directions or none" with scenarios {
+  with_puzzle(() => {
+    build_for_moving(
+      "Notes: Start at 3\\nAcross\n{small_grid}"
+        + "Across:\n1. Mouser\n3. See 1 Across, Down\n5. Depths\n"
+        + "Down:\n1. Like 1 and 3-Across\n2. B\u{2010}2 or 4-Down\n4. See 1 Across and Down\n"
+    )
+    expect run_command("revise c.puz --grid moved.txt -o c2.puz") == CommandResult {
+      exit_code: 1,
+      stdout: """
+        Kept 6 of 6 clues.
+
+        Mentions changed:
+          Notes: Start at [3?]\\nAcross
+          3 Down CAB: Like 3 and 1-Across
+          4 Down TOWEL: B\u{2010}[2?] or 2-Down
+          1 Across ON: See [1?] Across, Down
+          2 Down NET: See [1?] Across and Down
+
+        Needs attention:
+          Notes: Start at [3?]\\nAcross
+            [3?] is flagged, so check what it should point to
+          1 Across ON: See [1?] Across, Down
+            [1?] Across, Down is flagged, so check what it should point to
+          2 Down NET: See [1?] Across and Down
+            [1?] Across and Down is flagged, so check what it should point to
+          4 Down TOWEL: B\u{2010}[2?] or 2-Down
+            [2?] or 2-Down is flagged, so check what it should point to
+
+        """,
+    }
   })
 }
