@@ -165,6 +165,14 @@ for part in ("1é", "1 ", "1-", "[1", "1, ", "a-", " ", "1,", ",111", "(1", "\u0
     assert run(0, "build", "long.txt", "-o", "long.puz", "--replace").startswith("Finished")
     assert run(0, "lengths", "long.puz").startswith("Lengths added: 1.\n\nFinished")
 
+# The same for lists that a direction ends, but which run over many lines or are all thousands.
+for part in ("1,\\n", "1-\\n", "1- x", "111,", "000,", "$1,111 or ", "a\u2011", "1A, D x"):
+    with open("list.txt", "w", encoding="utf-8") as file:
+        print("Grid:", "AT", "Across:", f"1. {part * 250_000}111 down", sep="\n", file=file)
+    assert run(0, "build", "list.txt", "-o", "list.puz", "--replace").startswith("Finished")
+    report = run(0, "revise", "list.puz", "--set", "r1c1=A", "-o", "d.puz", "--replace")
+    assert report.startswith("Kept 1 of 1 clue.\n\nFinished")
+
 # A megabyte of bare numbers, of which only those in the answer's length are left alone.
 for part in ("1 ", "1,", "1-"):
     numbers = part * 250_000

@@ -77,3 +77,11 @@ cmp linked.puz original.puz
 expect_exit 0 "$PROGRAM" recall a.puz linked.puz --take 1A
 expect_text out '    from linked.puz'
 cmp a.puz original.puz
+
+# A real archive that ends with a puzzle can be read, but is never saved over.
+tar cf one.tar a.txt a.puz
+cp one.tar original.tar
+expect_exit 0 "$PROGRAM" check one.tar
+expect_exit 2 "$PROGRAM" clue one.tar 1A By
+expect_text err "one.tar: it has other data before the puzzle's header"
+cmp one.tar original.tar
