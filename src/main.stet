@@ -82,8 +82,9 @@ fn verdict(puzzle: Puzzle, preface: Str = "") -> Outcome {
 }
 
 fn run(options: Options) -> Outcome {
-  // A command writes a new puzzle or changes one in place, and each way has its own claims.
+  // Only build and revise write a new puzzle. Any other change is made in place, by one function.
   claim never uses files except [files.read, files.save_puzzle, files.update_texts]
+  claim if options.command is not :build(_, _) | :revise(_, _) { files.save_puzzle never called }
 
   // No command overlooks a wrong checksum unasked, or carries on with a file that it couldn't read.
   claim before puz_file.decode(_, ignores_checksums) {
