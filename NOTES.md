@@ -22,10 +22,10 @@
      between two clues is one, and so are zeros over both the body and the checksum of a section.
    - More than one wrong byte in the name of the circles' section, or a wrong byte in each of the
      rebuses' two names, if the names are still printable.
-7. After any number of revisions, a number in digits that could have named an answer is current or flagged,
-   unless it's one of the exceptions in README.md.
-8. Those exceptions never stop a mention from being renumbered or flagged. Only a mention of
-   README.md's first kind ever has its digits changed.
+7. After any number of revisions, a number in digits that could have named an answer is current or
+   flagged, unless it's one of the exceptions in README.md.
+8. Apart from thousands, those exceptions never stop a mention from being renumbered or flagged. Only
+   a mention of README.md's first kind ever has its digits changed.
 9. `--set` never takes the circle from a square unless it makes that square black.
 10. Every text that `recall` writes is one that revising a named draft to this grid would put in that
     place.

@@ -166,7 +166,7 @@ That last rule leaves these alone:
 Some of these are still flagged where they read as a mention: after `See`, as in `See 50%`, or in a
 list with a direction or an earlier flag, as in `3,500 down` or `[2?] or 50%`.
 
-These rules settle what a text could mean in two ways:
+A text can't always show which reading is meant, so these simple rules decide:
 
 - **Hyphens.** A non-breaking hyphen, U+2010 and an en dash are all read as `-` is. So the 2 in
   `U‑2 or 4-Down` is never renumbered, and nor is the one in `Pun – 2 and 4 Down`.
@@ -174,7 +174,8 @@ These rules settle what a text could mean in two ways:
   once a group is flagged. If they could be part of a list with a direction, each group is flagged as a
   bare number would be, as in `Like [1?],500 or 1-Across`. `1,000` and `$1,500` can't be lists, and stay
   alone. So put a space after a list's commas: `See 1,100 Across` can be flagged but isn't renumbered or
-  checked, and `$5,100 Across` isn't seen. A revision flags `$5,99 Across` sooner than turn it into that.
+  checked, and `$5,100 Across` isn't seen. If a revision would turn `$5,99 Across` into that, it flags
+  the 99 instead.
 - **Line breaks.** A direction never reaches back over one. A number before the break is a bare number,
   unless it has a direction on its own line. So a mention that's split over two lines can be flagged but
   isn't renumbered or checked, and `12 Across\nand Down` is followed only as 12 Across.
@@ -184,7 +185,7 @@ These rules settle what a text could mean in two ways:
   followed only as 12 Across, unless you put a hyphen before `Down`.
 - **A lone A or D.** It's a direction in `4A` and `4-A`, but not if a space comes anywhere between it and
   the number. So `With 4 - a phrase` and `4 - D` have a bare number, which is flagged if either of its
-  answers moves. So is the one in `4A and D`.
+  answers moves. So is the 4 in `4A and D`, whose D still counts as a second direction.
 
 The rules have limits. Some ordinary numbers get flagged, so you may have to retype `Apollo 13`. A number
 that's spelled out, as in `Twelve Across`, isn't seen, so check those yourself.
@@ -204,7 +205,7 @@ that never ends. They all rely on these jobs, which are only tested:
   `recall` and `lengths` keep every byte if no text changes.
 - **Finding mentions and flags.** That includes which of the three kinds a number is. A mention that's
   missed can go stale, and an ordinary number that's mistaken for a mention can be renumbered.
-  [REVIEWS.md](REVIEWS.md) has examples of both.
+  `Two 3s` is missed, for example, and `1/2 or 4-Down` is taken for a list.
 - **Telling a blank text from a written one.**
 - **Making a text safe to print.** That nothing is lost when its line breaks and control characters
   are spelled out.
