@@ -1005,3 +1005,149 @@ test "a list is renumbered, but not a number with two directions or none" with s
     }
   })
 }
+
+const turns_text = "Title: Turns\nNotes: Link 1A and D\nGrid:\nCAT\nA#(O)\nBO[WEL]\n"
+  + "Across:\n1. Pet, unlike 3 Across\n3. Gut\nDown:\n1. Taxi\n2. Dryer for a wet 1-Across\n"
+
+// Runs a test's commands on a machine that has s.puz, whose notes mention both of square 1's
+// answers. None of them may change that file.
+fn with_turns(scene: fn()) {
+  scenarios.run(main, autostart: false, files: [("s.txt", turns_text)], () => {
+    expect run_command("build s.txt -o s.puz") == CommandResult { stdout: finished }
+    built = read_file_bytes("s.puz")
+    scene()
+    expect read_file_bytes("s.puz") == built
+  })
+}
+
+test "--replace doesn't let --set overwrite the original" with scenarios {
+  with_turns(() => {
+    expect run_command("revise s.puz --set r2c1=O -o s.puz --replace")
+      == refusal("s.puz: this is an input, so choose another name for the output")
+  })
+}
+
+test "print puts the boxes between the notes and the clues" with scenarios {
+  with_turns(() => {
+    expect run_command("print s.puz --boxes") == CommandResult {
+      stdout: """
+        Title: Turns
+        Notes: Link 1A and D
+
+        +---+---+-----+
+        |1  |   |2    |
+        | C | A | T   |
+        +---+---+-----+
+        |   |###|     |
+        | A |###|(O)  |
+        +---+---+-----+
+        |3  |   |     |
+        | B | O | WEL |
+        +---+---+-----+
+
+        Across:
+        1 CAT: Pet, unlike 3 Across
+        3 BOWEL: Gut
+
+        Down:
+        1 CAB: Taxi
+        2 TOWEL: Dryer for a wet 1-Across
+
+        """,
+    }
+  })
+}
+
+test "a turned grid turns each mention, but flags one that has both directions" with scenarios {
+  with_turns(() => {
+    write_file("flip.txt", "CAB\nA#O\nT(O)[WEL]\n")
+    expect run_command("revise s.puz --grid flip.txt -o flip.puz") == CommandResult {
+      exit_code: 1,
+      stdout: """
+        Kept 4 of 4 clues.
+
+        Mentions changed:
+          Notes: Link [1?]A and D
+          1 Down CAT: Pet, unlike 2 Down
+          3 Across TOWEL: Dryer for a wet 1-Down
+
+        Needs attention:
+          Notes: Link [1?]A and D
+            [1?]A and D is flagged, so check what it should point to
+
+        """,
+    }
+  })
+}
+
+test "an answer that's now repeated loses its clue, and a mention of it is flagged" with scenarios {
+  with_turns(() => {
+    write_file("twice.txt", "CAT#CAT#BOWEL\n")
+    expect run_command("revise s.puz --grid twice.txt -o twice.puz") == CommandResult {
+      exit_code: 1,
+      stdout: """
+        Kept 1 of 4 clues.
+
+        Mentions changed:
+          Notes: Link [1?]A and D
+
+        Set aside, from these places in the old grid:
+          1 Across CAT: Pet, unlike 3 Across
+            this answer is repeated, so its match is unclear
+          1 Down CAB: Taxi
+            this answer is no longer in the grid
+          2 Down TOWEL: Dryer for a wet [1?]-Across
+            this answer is no longer in the grid
+
+        Needs attention:
+          Notes: Link [1?]A and D
+            [1?]A and D is flagged, so check what it should point to
+          1 Across CAT:
+            needs a clue
+          2 Across CAT:
+            needs a clue
+
+        """,
+    }
+  })
+}
+
+test "clue can replace a flag with a mention of nothing, which check then lists" with scenarios {
+  with_turns(() => {
+    expect run_command("revise s.puz --set r2c1=O -o cob.puz") == CommandResult {
+      exit_code: 1,
+      stdout: """
+        Kept 3 of 4 clues.
+
+        Mentions changed:
+          Notes: Link [1?]A and D
+
+        Set aside, from these places in the old grid:
+          1 Down CAB: Taxi
+            this answer is no longer in the grid
+
+        Needs attention:
+          Notes: Link [1?]A and D
+            [1?]A and D is flagged, so check what it should point to
+          1 Down COB:
+            needs a clue
+
+        """,
+    }
+
+    concerns = """
+      Needs attention:
+        Notes: Start at 2 Across
+          the grid has no 2 Across
+        1 Down COB:
+          needs a clue
+
+      """
+    expect run_command("clue cob.puz notes 'Start at 2 Across'") == CommandResult {
+      exit_code: 1,
+      stdout: "Replaced:\n  Notes: Link [1?]A and D\n\n" + concerns,
+    }
+
+    expect run_command("check cob.puz") == CommandResult { exit_code: 1, stdout: concerns }
+  })
+}
