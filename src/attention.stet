@@ -1,5 +1,5 @@
 // What stands between a puzzle and being finished.
-import unicode
+import ./characters { is_blank }
 import ./grid { Label }
 import ./mentions { Mention, Piece }
 import ./puzzle { Place, Puzzle }
@@ -7,13 +7,6 @@ import ./puzzle { Place, Puzzle }
 pub type Fault = no_clue | flagged(Mention) | no_target(Label)
 
 pub data Concern { place: Place, text: Text, faults: List<Fault> }
-
-// The clue has nothing that a solver could see.
-pub fn is_unwritten(clue: Str) -> Bool {
-  clue.chars.all(char => {
-    char.is_space() or unicode.is_default_ignorable(char) or unicode.category(char) is :control
-  })
-}
 
 // Every answer has a clue, and nothing is wrong with a mention in a clue, the title or the notes.
 pub spec fn is_finished(puzzle: Puzzle, positions: Map<Label, Size>) -> Bool {
@@ -23,12 +16,12 @@ pub spec fn is_finished(puzzle: Puzzle, positions: Map<Label, Size>) -> Bool {
 }
 
 spec fn is_ready(clue: Str, positions: Map<Label, Size>) -> Bool {
-  not is_unwritten(clue) and are_sound(mentions.parse(clue), positions)
+  not is_blank(clue) and are_sound(mentions.parse(clue), positions)
 }
 
 pub fn concerns(puzzle: Puzzle) -> List<Concern> {
   claim if result.is_empty() {
-    every at, _ in puzzle.grid.entries { not is_unwritten(puzzle.clues[at]) }
+    every at, _ in puzzle.grid.entries { not is_blank(puzzle.clues[at]) }
   }
 
   claim if result.is_empty() {
@@ -60,11 +53,7 @@ pub fn concerns(puzzle: Puzzle) -> List<Concern> {
         == (i < at and not is_ready(puzzle.clues[i], positions))
     }
 
-    faults: List<Fault> = if is_unwritten(text) {
-      [:no_clue]
-    } else {
-      mention_faults(text, positions)
-    }
+    faults: List<Fault> = if is_blank(text) { [:no_clue] } else { mention_faults(text, positions) }
 
     if not faults.is_empty() {
       found.push(Concern { place: :clue(puzzle.grid.entries[at]), text, faults })

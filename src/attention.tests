@@ -1,6 +1,6 @@
 import ./puzzle { About }
 import ./report
-import ./samples { chars_with, grid_of }
+import ./samples { grid_of }
 
 fn checked(clue: Str, about: About = About {}) -> Text {
   report.of_concerns(concerns(Puzzle(about, grid_of("AT N#"), ["Near", clue])))
@@ -28,16 +28,6 @@ test "flags and mentions of nothing are listed, wherever they are" {
         the grid has no 7 Across
 
     """
-}
-
-const unseen: List<Char> =
-  ["White_Space", "Default_Ignorable_Code_Point", "Cc"].flat_map(property => chars_with(property))
-
-test "a clue is blank exactly when it has nothing that can be seen" (text: Text) {
-  expect is_unwritten(text) == text.char_list().all(char => unseen.has(char))
-  expect is_unwritten(unseen.map(char => "{char}").join(""))
-  expect is_unwritten(" \t\n\u{a0}\u{2009}\u{3000}")
-  expect not is_unwritten(each("?", "-", " _ ", "0", "♥"))
 }
 
 test "a flag in the title or the notes alone keeps a puzzle unfinished" {

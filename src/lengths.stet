@@ -1,5 +1,5 @@
 // Puts each answer's length after its clue, as in "Mouser (3)".
-import ./attention { is_unwritten }
+import ./characters { is_blank }
 import ./mentions
 import ./puzzle { Puzzle }
 
@@ -11,7 +11,7 @@ spec fn has_gained_length(was: Str, now: Str, answer: Str) -> Bool {
 pub fn add(puzzle: Puzzle) -> Puzzle {
   claim result.grid == puzzle.grid and result.about == puzzle.about
   claim every at, was in puzzle.clues {
-    if is_unwritten(was) or mentions.without_length(was) != was {
+    if is_blank(was) or mentions.without_length(was) != was {
       result.clues[at] == was
     } else {
       has_gained_length(was, result.clues[at], puzzle.grid.entries[at].answer)
@@ -20,7 +20,7 @@ pub fn add(puzzle: Puzzle) -> Puzzle {
 
   // A missing clue is never hidden.
   claim every at, was in puzzle.clues {
-    if is_unwritten(was) { is_unwritten(result.clues[at]) }
+    if is_blank(was) { is_blank(result.clues[at]) }
   }
 
   clues = List.filled_by(puzzle.clues.size, at => {
@@ -34,7 +34,7 @@ pub proof fn changes_nothing_twice(puzzle: Puzzle) { claim add(add(puzzle)) == a
 
 // A blank clue stays blank, since a length alone would pass for a written clue.
 fn with_length(clue: Str, answer: Str) -> Text {
-  claim if is_unwritten(clue) or mentions.without_length(clue) != clue {
+  claim if is_blank(clue) or mentions.without_length(clue) != clue {
     result == clue
   } else {
     has_gained_length(clue, result, answer)
@@ -43,7 +43,7 @@ fn with_length(clue: Str, answer: Str) -> Text {
   claim result == clue or mentions.is_bracketed_number(result.bytes[clue.size + 1..])
   claim result == clue or mentions.without_length(result) != result
 
-  if is_unwritten(clue) or length_of(clue) is not none { clue } else { "{clue} ({answer.size})" }
+  if is_blank(clue) or length_of(clue) is not none { clue } else { "{clue} ({answer.size})" }
 }
 
 // Returns the length that a clue ends with, such as "(3,4)", and any spaces after it.

@@ -1,3 +1,4 @@
+import ./attention
 import ./grid { Label }
 import ./puzzle { About, Place }
 import ./renumbering

@@ -1,6 +1,9 @@
 // Finds the cross-references in a clue, such as "12 Across" or "17-, 23- and 45-Down", and the bare
 // numbers that might be ones.
 import unicode
+import ./characters {
+  first_line, has_line_break, is_currency_sign, is_dash, is_hyphen, is_spacing, is_visible_letter,
+}
 import ./grid { Direction }
 
 pub type Piece = words(Text) | mention(Mention)
@@ -202,8 +205,6 @@ fn ends_with_currency(text: Str) -> Bool {
   not unicode.split_suffix_where(text, is_currency_sign).1.is_empty()
 }
 
-fn is_currency_sign(char: Char) -> Bool { unicode.category(char) is :currency_symbol }
-
 // The setting of each flag and run of digits, by where it starts.
 type Settings = Map<Size, Setting>
 
@@ -320,8 +321,6 @@ fn last_char(text: Str) -> Char? {
   rest.last_bytes(4).char_list().last()
 }
 
-fn is_visible_letter(char: Char) -> Bool { unicode.is_letter(char) and not is_spacing(char) }
-
 // Returns the last number of the list that `first` begins, and those that lead up to it.
 fn read_list(text: Str, first: Number) -> (List<Link>, Number) {
   proved require is_in(text, first)
@@ -391,26 +390,6 @@ fn skip_one(text: Str, start: Size, is_kind: fn(Char) -> Bool) -> Size {
   (char, size) = text.bytes.decode_char(start) else return start
   if is_kind(char) { start + size } else { start }
 }
-
-// Text that's pasted from a page layout has spaces of many widths, and marks that can't be seen.
-fn is_spacing(char: Char) -> Bool { char.is_space() or unicode.is_default_ignorable(char) }
-
-fn is_line_break(char: Char) -> Bool { char is '\n'..='\r' | '\u{85}' | '\u{2028}' | '\u{2029}' }
-
-fn has_line_break(text: Str) -> Bool { text.chars.any(is_line_break) }
-
-fn first_line(text: Str) -> Str {
-  unicode.split_prefix_where(text, char => not is_line_break(char)).0
-}
-
-// Unicode files the swung dash and the minus signs apart from the other dashes.
-fn is_dash(char: Char) -> Bool {
-  unicode.category(char) is :dash_punctuation
-    or char is '\u{2053}' | '\u{207b}' | '\u{208b}' | '\u{2212}'
-}
-
-// An en dash is often typed for one.
-fn is_hyphen(char: Char) -> Bool { char is '-' | '\u{2010}' | '\u{2011}' | '\u{2013}' }
 
 // What stands between a number and the next word.
 type Gap =

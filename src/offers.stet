@@ -1,5 +1,5 @@
 // Chooses the text that earlier drafts offer for each place in a grid.
-import ./attention { is_unwritten }
+import ./characters { is_blank }
 import ./flags { has_flag }
 import ./grid { Grid }
 import ./puzzle { Place, Puzzle, has_text }
@@ -74,5 +74,5 @@ fn of_draft(draft: Draft, grid: Grid) -> Offers {
 }
 
 fn add(edit offers: Offers, place: Place, draft_name: Str, original: Str, text: Str) {
-  if not is_unwritten(original) { offers[place] = Offer { draft_name, original, text } }
+  if not is_blank(original) { offers[place] = Offer { draft_name, original, text } }
 }

@@ -1,5 +1,5 @@
 // Decides which of a puzzle's texts give way to what its drafts offer.
-import ./attention { is_unwritten }
+import ./characters { is_blank }
 import ./flags
 import ./offers { Offer, Offers }
 import ./puzzle { About, Place, Puzzle }
@@ -11,7 +11,7 @@ spec fn may_become(place: Place, was: Str, now: Str, offers: Offers, taken: Set<
     or (offers.get(place) is some(offer)
       and now == offer.text
       and (taken.has(place)
-        or if is_unwritten(was) { place is :clue(_) } else { flags.only_flags_changed(was, now) }))
+        or if is_blank(was) { place is :clue(_) } else { flags.only_flags_changed(was, now) }))
 }
 
 // A place that's in `taken` gets its offer whatever it holds.
@@ -28,7 +28,7 @@ pub fn apply(puzzle: Puzzle, offers: Offers, taken: Set<Place>) -> Puzzle {
   // A clue that's blank or taken does get its offer.
   claim every at, entry in puzzle.grid.entries {
     if offers.get(:clue(entry)) is some(offer)
-        and (is_unwritten(puzzle.clues[at]) or taken.has(:clue(entry))) {
+        and (is_blank(puzzle.clues[at]) or taken.has(:clue(entry))) {
       result.clues[at] == offer.text
     }
   }
@@ -58,6 +58,6 @@ fn recalled_text(place: Place, held: Str, offers: Offers, taken: Set<Place>) -> 
 
 // A puzzle needs every clue, but may be meant to have no title or notes.
 fn accepts(place: Place, held: Str, offer: Offer) -> Bool {
-  if is_unwritten(held) { return place is :clue(_) }
+  if is_blank(held) { return place is :clue(_) }
   flags.has_flag(held) and flags.are_resolved(held, offer.text, offer.original)
 }

@@ -1,5 +1,6 @@
 // The lists that the commands print for the columnist.
-import ./attention { Concern, Fault, is_unwritten }
+import ./attention { Concern, Fault }
+import ./characters { is_blank }
 import ./escapes { escape }
 import ./flags
 import ./lengths
@@ -23,7 +24,7 @@ pub spec fn is_set_aside(before: Puzzle, revision: Revision, from: Int) -> Bool 
   0 <= from < before.clues.size
     and from < revision.successors.size
     and revision.successors[from] is none
-    and not is_unwritten(before.clues[from])
+    and not is_blank(before.clues[from])
 }
 
 // Says what became of the old puzzle's clues.
@@ -34,8 +35,8 @@ pub fn of_revision(before: Puzzle, revision: Revision) -> Text {
     }
   }
 
-  written = before.clues.count(clue => not is_unwritten(clue))
-  kept = revision.puzzle.clues.count(clue => not is_unwritten(clue))
+  written = before.clues.count(clue => not is_blank(clue))
+  kept = revision.puzzle.clues.count(clue => not is_blank(clue))
   "Kept {kept} of {written.with_noun("clue", "clues")}.\n\n"
     + section("Mentions changed", changed_texts(before, revision))
     + section("Set aside, from these places in the old grid", clues_set_aside(before, revision))
@@ -71,7 +72,7 @@ fn clues_set_aside(before: Puzzle, revision: Revision) -> Text {
       }
     }
 
-    if revision.successors[from] is not none or is_unwritten(clue) { continue }
+    if revision.successors[from] is not none or is_blank(clue) { continue }
 
     entry = before.grid.entries[from]
     reason = if answers.has(entry.answer) {
@@ -92,13 +93,13 @@ fn section(heading: Str, lines: Str) -> Text {
 }
 
 pub fn of_rewrite(place: Place, replaced: Str) -> Text {
-  if is_unwritten(replaced) { "" } else { section("Replaced", line(place, replaced)) }
+  if is_blank(replaced) { "" } else { section("Replaced", line(place, replaced)) }
 }
 
 // The output has a line for each written text that's no longer in its place.
 pub spec fn shows_replaced(output: Str, before: [(Place, Text)], after: [(Place, Text)]) -> Bool {
   every at, (place, was) in before {
-    if at < after.size and after[at].1 != was and not is_unwritten(was) {
+    if at < after.size and after[at].1 != was and not is_blank(was) {
       output.contains(line(place, was))
     }
   }
@@ -114,7 +115,7 @@ pub fn of_recall(before: Puzzle, after: Puzzle, offers: Offers) -> Text {
     invariant shows_replaced(replaced, before.texts()[..at], texts)
 
     (_, text) = texts[at]
-    if text != was and not is_unwritten(was) { replaced.add(line(place, was)) }
+    if text != was and not is_blank(was) { replaced.add(line(place, was)) }
 
     offer = offers.get(place) else continue
     if text != was {
