@@ -5,6 +5,7 @@ import ./characters {
   first_line, has_line_break, is_currency_sign, is_dash, is_hyphen, is_spacing, is_visible_letter,
 }
 import ./grid { Direction }
+import ./lengths
 
 pub type Piece = words(Text) | mention(Mention)
 
@@ -211,7 +212,7 @@ type Settings = Map<Size, Setting>
 // Unlike the numbers that `number_at` passes over, a sheltered one can still be made a mention by
 // the words around it, as in "See 50%".
 fn read_settings(text: Str) -> Settings {
-  length_start = without_length(text).size
+  length_start = lengths.without_length(text).size
   var settings = Settings(), at = 0
   while at < text.size {
     first = group_at(text, at) else {
@@ -234,39 +235,6 @@ fn read_settings(text: Str) -> Settings {
   }
 
   settings
-}
-
-pub spec fn is_bracketed_number(text: [u8]) -> Bool {
-  text.size > 2
-    and text[0] == '('
-    and text[text.size - 1] == ')'
-    and every at in 1..text.size - 1 { text[at].is_digit() }
-}
-
-// Leaves off the answer's length, such as (5), (3,4) or (4-2), if the text ends with one.
-pub fn without_length(text: Str) -> Str {
-  claim result.size <= text.size and result.bytes == text.bytes[..result.size]
-  claim every open in 0..text.size {
-    if is_bracketed_number(text.bytes[open..]) { result.size == open }
-  }
-
-  (trimmed, _) = unicode.split_suffix_where(text, is_spacing)
-  unclosed = trimmed.strip_suffix(")") else return text
-  (rest, _) = unicode.split_suffix_where(
-    unclosed,
-    char => char.is_digit() or char == ',' or is_hyphen(char) or is_spacing(char),
-  )
-  prove every open in 0..text.size {
-    if is_bracketed_number(text.bytes[open..]) {
-      text[text.size - 1] == ')' and text[open] == '(' and trimmed.size == text.size
-    }
-  }
-
-  prove every open in 0..text.size {
-    if is_bracketed_number(text.bytes[open..]) { rest.size >= open + 1 }
-  }
-
-  rest.strip_suffix("(") else text
 }
 
 // A flag or a run of digits, and the bytes that it takes up.
