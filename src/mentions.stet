@@ -1,11 +1,11 @@
 // Finds the cross-references in a clue, such as "12 Across" or "17-, 23- and 45-Down", and the bare
 // numbers that might be ones.
 import unicode
-import ./characters {
-  first_line, has_line_break, is_currency_sign, is_dash, is_hyphen, is_spacing, is_visible_letter,
-}
+import ./characters { has_line_break, is_currency_sign, is_dash, is_hyphen, is_visible_letter }
+import ./directions { Ending, Lookahead, is_direction, is_spelled, read_ending }
 import ./grid { Direction }
 import ./lengths
+import ./scanning { accept, conjunctions, read_gap, skip_one, word_at, word_before }
 
 pub type Piece = words(Text) | mention(Mention)
 
@@ -72,13 +72,6 @@ pub fn Mention.format(self) -> Text {
     + @word
 }
 
-// A mention's direction, if it has one, is the one that its word spells.
-spec fn is_spelled(direction: Direction?, word: Str) -> Bool {
-  if direction is some(named) {
-    Spelling.all.any(spelling => word.equals_no_case_ascii(spelling.word(named)))
-  }
-}
-
 pub fn parse(text: Str) -> List<Piece> {
   // The pieces make up the whole text, so none of it is lost, and each number is one that it shows.
   claim written(result) == text.bytes
@@ -87,7 +80,7 @@ pub fn parse(text: Str) -> List<Piece> {
   }
 
   settings = read_settings(text)
-  var pieces = List<Piece>(), done = 0, at = 0, list_end = 0, line_end = 0, last_direction = 0
+  var pieces = List<Piece>(), done = 0, at = 0, list_end = 0, lookahead = Lookahead()
   while at < text.size {
     invariant 0 <= done <= at and done <= text.size and written(pieces) == text.bytes[..done]
 
@@ -109,12 +102,8 @@ pub fn parse(text: Str) -> List<Piece> {
     if at >= list_end {
       (links, last) = read_list(text, first)
       list_end = last.end
-      if last.end > line_end {
-        line_end = last.end + first_line(text[last.end..]).size
-        last_direction = last.end + last_direction_at(text[last.end..line_end])
-      }
-
-      found = read_mention(text, links, last, settings, last.end < last_direction)
+      has_later_direction = lookahead.has_direction_after(text, last.end)
+      found = read_mention(text, links, last, settings, has_later_direction)
     }
 
     if found is none and not setting.is_sheltered {
@@ -315,12 +304,11 @@ fn begins_word(text: Str, number: Number) -> Bool {
   word = word_at(text, skip_one(text, number.end, is_hyphen)).lower_ascii()
   word.get(0) is some(first)
     and not first.is_digit()
-    and spelling_of(word) is none
+    and not is_direction(word)
     and not conjunctions.has(word)
     and not range_words.has(word)
 }
 
-const conjunctions: List<Text> = ["and/or", "and", "or", "&", "/", "+"]
 const range_words: List<Text> = ["through", "thru", "to"]
 
 fn link_after(text: Str, number: Number) -> Link? {
@@ -340,49 +328,6 @@ fn link_after(text: Str, number: Number) -> Link? {
   }
 
   Link { number, joiner, has_hyphen: gap is :hyphen, next_start: at }
-}
-
-// Moves past one of the choices, in any case, and the spaces after it.
-fn accept(text: Str, edit at: Size, choices: [Text]) -> Bool {
-  size = size_of_choice(text[at..], choices) else return false
-  at = skip_spaces(text, at + size)
-  true
-}
-
-fn skip_spaces(text: Str, start: Size) -> Size {
-  start + unicode.split_prefix_where(text[start..], is_spacing).0.size
-}
-
-// Moves past the next character, if it's of this kind.
-fn skip_one(text: Str, start: Size, is_kind: fn(Char) -> Bool) -> Size {
-  (char, size) = text.bytes.decode_char(start) else return start
-  if is_kind(char) { start + size } else { start }
-}
-
-// What stands between a number and the next word.
-type Gap =
-  | empty
-  | spaces
-  | hyphen
-  | spaced_hyphen  // It has a space before it, so it may be a pause in a sentence.
-  | other_dash
-
-fn Gap.has_dash(self) -> Bool { self is not :empty | :spaces }
-
-// Moves past any spaces and dashes.
-fn read_gap(text: Str, edit at: Size) -> Gap {
-  (gap, _) = unicode.split_prefix_where(text[at..], char => is_spacing(char) or is_dash(char))
-  at += gap.size
-  visible = gap.char_list().filter(char => not unicode.is_default_ignorable(char))
-  match visible.filter(is_dash) {
-    [] => if gap.is_empty() { :empty } else { :spaces }
-    [dash] if is_hyphen(dash) => if visible[0] == dash { :hyphen } else { :spaced_hyphen }
-    else => :other_dash
-  }
-}
-
-fn size_of_choice(text: Str, choices: [Text]) -> Size? {
-  choices.first_where(choice => text.first_bytes(choice.size).equals_no_case_ascii(choice))?.size
 }
 
 // Returns the mention that a list of numbers makes, if it makes one, and where that ends.
@@ -437,17 +382,6 @@ fn has_loose_dash(text: Str, number: Number) -> Bool {
   end > number.end and word_at(text, end).is_empty()
 }
 
-// Returns where the last "across" or "down" begins, or 0 if there's none.
-fn last_direction_at(text: Str) -> Size {
-  for at in reverse 0..text.size {
-    if text[at].is_letter() and size_of_choice(text[at..], ["across", "down"]) is not none {
-      return at
-    }
-  }
-
-  0
-}
-
 fn member(number: Number, settings: Settings, is_certain: Bool, gap: Str) -> Member {
   setting = settings[number.start]
   standing: Standing = if number.is_flagged {
@@ -470,128 +404,4 @@ fn shares_direction(links: [Link], at: Size, lead: Str) -> Bool {
   if links[at].joiner is :range { return false }
   if links[at].has_hyphen { return true }
   links[links.size - 1].joiner is :conjunction and (at > 0 or list_leads.has(lead))
-}
-
-// Returns the last word in small letters, with any hyphen that ends it. The mark in "No. 5" or "#5"
-// counts as a word, so that the number isn't taken to begin a list.
-fn word_before(before: Str) -> Text {
-  (rest, _) = unicode.split_suffix_where(before, is_spacing)
-  if rest.ends_with(".") or rest.ends_with("#") { return rest.last_bytes(1) }
-  (_, word) = unicode.split_suffix_where(rest, char => unicode.is_letter(char) or is_hyphen(char))
-  word.lower_ascii()
-}
-
-// The direction that follows a mention's numbers, and the bytes that it takes up.
-data Ending { direction: Direction?, is_certain: Bool, start: Size, end: Size }
-
-table Spelling | across: Str | down: Str {
-  full         | "Across"    | "Down"
-  plural       | "Acrosses"  | "Downs"
-  short        | "Ac"        | "Dn"
-  initial      | "A"         | "D"
-}
-
-fn Spelling.word(self, direction: Direction) -> Str {
-  match direction {
-    :across => @across
-    :down => @down
-  }
-}
-
-fn spelling_of(word: Str) -> (Spelling, Direction)? {
-  for spelling in Spelling.all {
-    for direction in Direction.all {
-      if word.equals_no_case_ascii(spelling.word(direction)) { return (spelling, direction) }
-    }
-  }
-
-  none
-}
-
-fn read_ending(text: Str, number_end: Size, follows_see: Bool) -> Ending? {
-  claim if result is some(ending) {
-    number_end <= ending.start <= ending.end <= text.size
-      and is_spelled(ending.direction, text[ending.start..ending.end])
-  }
-
-  var start = number_end
-  gap = read_gap(text, edit start)
-  word = word_at(text, start)
-  (spelling, direction) = try spelling_of(word)
-  between = text[number_end..start]
-  if has_line_break(between) { return none }
-
-  // As in "Is 12 a prime?", "See 12—a pun" or "With 12 - a phrase".
-  is_apart = gap is :spaces | :other_dash or between.chars.any(char => char.is_space())
-  if spelling is :initial and is_apart { return none }
-
-  end = start + word.size
-  if end_of_second_direction(text, end, spelling) is some(both_end) {
-    return Ending { direction: none, is_certain: false, start, end: both_end }
-  }
-
-  // As in "Age 12—Down Under", "2 down, 1 to go" or "Route 66 across the U.S."
-  is_ordinary = word is "down" | "downs" or (word == "across" and sentence_goes_on(text, end))
-  could_be_prose =
-    gap is :other_dash or (gap is :spaces | :spaced_hyphen and is_ordinary and not follows_see)
-  Ending { direction, is_certain: spelling is :full | :plural and not could_be_prose, start, end }
-}
-
-// More follows this word than punctuation, or an answer's length as in "12 across (5)".
-fn sentence_goes_on(text: Str, word_end: Size) -> Bool {
-  var at = word_end
-  gap = read_gap(text, edit at)
-  gap is not :empty and text.get(at) is some(next) and next != '('
-}
-
-// Returns the end of the "and Down" in "12 Across and Down", or the like. "12 Down and Down Under"
-// counts too, or turning it would leave text that's read differently the next time.
-fn end_of_second_direction(text: Str, word_end: Size, first: Spelling) -> Size? {
-  var at = word_end
-  _ = read_gap(text, edit at)
-  has_comma = accept(text, edit at, [","])
-  _ = accept(text, edit at, ["("])
-  has_conjunction = accept(text, edit at, conjunctions)
-  _ = read_gap(text, edit at)
-  word = word_at(text, at)
-  (second, _) = try spelling_of(word)
-  if has_line_break(text[word_end..at]) { return none }
-  if second is :initial and first is not :initial { return none }  // "12 Across and a cat"
-
-  // As in "12-Across, AC/DC hit" or "12-Across, Down Under greeting".
-  end = at + word.size
-  is_comma_alone = text[word_end..at].chars.all(char => char == ',' or is_spacing(char))
-  if is_comma_alone and leads_into_word(text, end) { return none }
-
-  // A comma is enough in "12-Across, -Down", but not in "12-Across, down the hall".
-  if has_conjunction or (has_comma and word != word.lower_ascii()) { end } else { none }
-}
-
-// Another word follows this one on its line, after just spaces, a slash or a hyphen.
-fn leads_into_word(text: Str, word_end: Size) -> Bool {
-  next = max(
-    skip_spaces(text, word_end),
-    skip_one(text, word_end, char => char == '/' or is_hyphen(char)),
-  )
-  (char, _) = text.bytes.decode_char(next) else return false
-  is_visible_letter(char) and not has_line_break(text[word_end..next])
-}
-
-// This is well over the longest direction, so a word that's cut to it can't be taken for one.
-const max_word_bytes = 16
-
-// A long word is cut short, or each number inside one, as in "1é2é3é", would scan all the rest.
-fn word_at(text: Str, start: Size) -> Str {
-  unicode.split_prefix_where(
-    text[start..].first_bytes(max_word_bytes),
-    char => is_visible_letter(char) or char.is_digit(),
-  ).0
-}
-
-// Turns "Across" into "Down" or "downs" into "acrosses", and so on. It's none for any other word.
-pub fn opposite_word(word: Str) -> Text? {
-  (spelling, direction) = try spelling_of(word)
-  other = spelling.word(direction.opposite())
-  if word == word.lower_ascii() { return other.lower_ascii() }
-  if word == word.upper_ascii() { other.upper_ascii() } else { other }
 }

@@ -1,3 +1,4 @@
+import ./directions { Spelling }
 import ./samples { Token, clue_of }
 
 // Lists each number with a letter for its direction, and ~ if it's doubtful or ! if it's flagged.
@@ -115,22 +116,6 @@ test "a flag is found wherever it is" {
   expect found("[17?]- and 23-Across") == "17A! 23A"
   expect found("x[3?]D") == "3D!"
   expect found("Like [12?]") == "12!"
-}
-
-expect opposite_word("Across") == "Down" and opposite_word("DOWN") == "ACROSS"
-expect opposite_word("downs") == "acrosses" and opposite_word("up") is none
-
-test "a direction in any mix of capitals turns into the other one, spelled the same way" {
-  pair = each(["across", "down"], ["acrosses", "downs"], ["ac", "dn"], ["a", "d"])
-  side = each(0, 1)
-  for capitals in 0..1 << pair[side].size {
-    var word = ""
-    for at, byte in pair[side].bytes {
-      word.push(if ((capitals >> at) & 1) == 1 { byte.upper_ascii() } else { byte })
-    }
-
-    expect opposite_word(word)?.lower_ascii() == pair[1 - side]
-  }
 }
 
 test "the pieces of a clue make up all of it" (tokens: List<Token>, other: Text) {

@@ -1,4 +1,5 @@
 // Brings the mentions in a clue up to date after a revision.
+import ./directions
 import ./grid { Direction, Label }
 import ./mentions { Member, Mention, Piece }
 
@@ -90,7 +91,7 @@ fn update(mention: Mention, moves: Moves) -> Mention {
   } else {
     mention.direction is some(direction)
       and result.direction == direction.opposite()
-      and mentions.opposite_word(mention.word) == result.word
+      and directions.opposite_word(mention.word) == result.word
   }
 
   claim every at, was in mention.members { result.members[at].gap == was.gap }
@@ -103,7 +104,7 @@ fn update(mention: Mention, moves: Moves) -> Mention {
   var now = direction, word = mention.word
   if have_all_turned(mention.members, direction, moves) {
     now = direction.opposite()
-    word = mentions.opposite_word(word) else panic("a mention's direction is read from its word")
+    word = directions.opposite_word(word) else panic("a mention's direction is read from its word")
   }
 
   members = List.filled_by(mention.members.size, at => {
