@@ -2,7 +2,7 @@
 //
 // This goes by runs of digits and not by mentions, since a flag can change which of the numbers
 // around it are mentions. The 3 is one in "[2?] or 3%", but not in "2 or 3%".
-import ./mentions
+import ./numerals
 
 // A number and a flag hold just their digits.
 type Token = words(Text) | number(Text) | flag(Text)
@@ -28,35 +28,17 @@ fn tokens_of(text: Str) -> List<Token> {
     if token is :number(_) { is_plain_number(token) }
   }
 
-  var tokens = List<Token>(), done = 0, at = 0
-  while at < text.size {
-    invariant 0 <= done <= at and done <= text.size and written(tokens) == text.bytes[..done]
+  var tokens = List<Token>(), done = 0
+  while numerals.next(text, done) is some(numeral) {
+    invariant 0 <= done <= text.size and written(tokens) == text.bytes[..done]
 
-    (token, end) = digits_at(text, at) else {
-      at += 1
-      continue
-    }
-
-    tokens.push(:words(text[done..at]))
-    tokens.push(token)
-    done = end
-    at = end
+    tokens.push(:words(text[done..numeral.start]))
+    tokens.push(if numeral.is_flagged { :flag(numeral.digits) } else { :number(numeral.digits) })
+    done = numeral.end
   }
 
   tokens.push(:words(text[done..]))
   tokens
-}
-
-// Returns the number or the flag that starts here, and where it ends.
-fn digits_at(text: Str, start: Size) -> (Token, Size)? {
-  claim if result is some((token, end)) {
-    start < end <= text.size and written_token(token) == text.bytes[start..end]
-  }
-
-  if mentions.flag_end(text, start) is some(end) { return (:flag(text[start + 1..end - 2]), end) }
-
-  end = text.skip(start, mentions.digits)
-  if end > start { (:number(text[start..end]), end) } else { none }
 }
 
 pub fn has_flag(text: Str) -> Bool { tokens_of(text).any(token => token is :flag(_)) }

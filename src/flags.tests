@@ -1,4 +1,5 @@
 import ./grid { Direction, Label }
+import ./mentions
 import ./renumbering { Moves, update_text }
 import ./samples { clue_of }
 

@@ -5,6 +5,7 @@ import ./characters { has_line_break, is_currency_sign, is_dash, is_hyphen, is_v
 import ./directions { Ending, Lookahead, is_direction, is_spelled, read_ending }
 import ./grid { Direction }
 import ./lengths
+import ./numerals { Numeral }
 import ./scanning { accept, conjunctions, read_gap, skip_one, word_at, word_before }
 
 pub type Piece = words(Text) | mention(Mention)
@@ -81,11 +82,12 @@ pub fn parse(text: Str) -> List<Piece> {
 
   settings = read_settings(text)
   var pieces = List<Piece>(), done = 0, at = 0, list_end = 0, lookahead = Lookahead()
-  while at < text.size {
+  while numerals.next(text, at) is some(numeral) {
     invariant 0 <= done <= at and done <= text.size and written(pieces) == text.bytes[..done]
 
+    at = numeral.start
     first = number_at(text, at) else {
-      at += 1
+      at = numeral.end
       continue
     }
 
@@ -151,35 +153,16 @@ spec fn is_list_in(text: Str, links: [Link], last: Number) -> Bool {
   }
 }
 
-pub const digits = ascii_set("0123456789")
-
 fn number_at(text: Str, start: Size) -> Number? {
   claim if result is some(number) { number.start == start and is_in(text, number) }
 
-  is_flagged = text.get(start) == '['
-  digits_start = if is_flagged { start + 1 } else { start }
-  if text.get(digits_start) is not some('1'..='9') { return none }
-  if not is_flagged and continues_token(text[..start]) { return none }
-
-  end = text.skip(digits_start, digits)
-  if text[end..].bytes is ['.' | ':', '0'..='9', ..] { return none }
-  value = try text[digits_start..end].to_int()
-  proof one_decimal(text.bytes[digits_start..end])
-  if not is_flagged { return Number { value, is_flagged, start, end } }
-  if text[end..].starts_with("?]") {
-    Number { value, is_flagged, start, end: end + 2 }
-  } else {
-    none
-  }
-}
-
-// Returns the end of the flag that starts here, if one does.
-pub fn flag_end(text: Str, start: Size) -> Size? {
-  claim if result is some(end) {
-    start + 3 < end <= text.size and text[start] == '[' and text.bytes[end - 2..end] == "?]".bytes
+  Numeral { digits, is_flagged, end, .. } = try numerals.starting_at(text, start)
+  if not is_flagged {
+    if continues_token(text[..start]) { return none }
+    if text[end..].bytes is ['.' | ':', '0'..='9', ..] { return none }
   }
 
-  if text.get(start) == '[' { number_at(text, start)?.end } else { none }
+  Number { value: try numerals.value_of(digits), is_flagged, start, end }
 }
 
 // Says whether digits after this text belong to something else, as in U2, £5 or 2.5.
@@ -203,12 +186,7 @@ type Settings = Map<Size, Setting>
 fn read_settings(text: Str) -> Settings {
   length_start = lengths.without_length(text).size
   var settings = Settings(), at = 0
-  while at < text.size {
-    first = group_at(text, at) else {
-      at += 1
-      continue
-    }
-
+  while numerals.next(text, at) is some(first) {
     groups = joined_groups(text, first)
     is_thousands = are_thousands(groups)
     var follows_amount = false
@@ -226,22 +204,10 @@ fn read_settings(text: Str) -> Settings {
   settings
 }
 
-// A flag or a run of digits, and the bytes that it takes up.
-data Group { digits: Str, start: Size, end: Size }
-
-fn group_at(text: Str, start: Size) -> Group? {
-  if flag_end(text, start) is some(end) {
-    return Group { digits: text[start + 1..end - 2], start, end }
-  }
-
-  end = text.skip(start, digits)
-  if end > start { Group { digits: text[start..end], start, end } } else { none }
-}
-
 // Returns this group, and any more that follow after just a comma.
-fn joined_groups(text: Str, first: Group) -> List<Group> {
-  var groups: List<Group> = [first], end = first.end
-  while text.get(end) == ',' and group_at(text, end + 1) is some(next) {
+fn joined_groups(text: Str, first: Numeral) -> List<Numeral> {
+  var groups: List<Numeral> = [first], end = first.end
+  while text.get(end) == ',' and numerals.starting_at(text, end + 1) is some(next) {
     groups.push(next)
     end = next.end
   }
@@ -250,7 +216,7 @@ fn joined_groups(text: Str, first: Group) -> List<Group> {
 }
 
 // They are in 20,000, but not in 3,4 or 98,99,100.
-fn are_thousands(groups: [Group]) -> Bool {
+fn are_thousands(groups: [Numeral]) -> Bool {
   groups.size > 1
     and groups[0].digits.size <= 3
     and groups[1..].all(group => group.digits.size == 3)
