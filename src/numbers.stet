@@ -91,6 +91,10 @@ fn last_char(text: Str) -> Char? {
 
 // Returns this group, and any more that follow after just a comma.
 fn joined_groups(text: Str, first: Numeral) -> List<Numeral> {
+  claim if numerals.is_in(text, first) {
+    every group in result { numerals.is_in(text, group) }
+  }
+
   var groups: List<Numeral> = [first], end = first.end
   while text.get(end) == ',' and numerals.starting_at(text, end + 1) is some(next) {
     groups.push(next)
