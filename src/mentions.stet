@@ -74,11 +74,7 @@ pub fn parse(text: Str) -> List<Piece> {
   for at, number in all {
     invariant 0 <= done <= text.size and written(pieces) == text.bytes[..done]
 
-    if number.start < done { continue }
-
-    // The 500 in $1,500 or 1,000,500 can't begin a list.
-    setting = number.setting
-    if setting.is_thousands and setting.follows_amount and not number.is_flagged { continue }
+    if number.start < done or number.is_rest_of_amount() { continue }
 
     var found: Found? = none
     if at >= listed {
@@ -88,7 +84,7 @@ pub fn parse(text: Str) -> List<Piece> {
     }
 
     // If a list makes no mention, its numbers are bare, and each stands alone.
-    if found is none and not setting.is_sheltered { found = bare_mention(number) }
+    if found is none and not number.setting.is_sheltered { found = bare_mention(number) }
 
     Found { mention, end } = take found else continue
     pieces.push(:words(text[done..number.start]))

@@ -12,7 +12,7 @@ pub data Number { value: Int, is_flagged: Bool, setting: Setting, start: Size, e
 pub data Setting {
   is_sheltered: Bool,    // It's no mention unless the words around it make it one, as in "See 50%".
   is_thousands: Bool,    // It's one of the groups in 1,500 or [1?],500.
-  follows_amount: Bool,  // Commas alone join it to an earlier price, or digits that start with 0.
+  follows_amount: Bool,  // Commas alone join it to an earlier group that `is_surely_amount`.
 }
 
 pub spec fn written_number(number: Int, is_flagged: Bool) -> [u8] {
@@ -111,7 +111,22 @@ fn are_thousands(groups: [Numeral]) -> Bool {
     and groups[1..].all(group => group.digits.size == 3)
 }
 
-// A price, or digits that start with 0, can't be a number in a list.
+// Thousands may be a list, as in "See 1,100 Across", but not after a price or after digits that
+// start with 0. The next three functions make up that rule, and have to agree.
+
+// The groups after this one get `follows_amount`.
 fn is_surely_amount(text: Str, group: Numeral) -> Bool {
   group.digits[0] == '0' or ends_with_currency(text[..group.start])
+}
+
+// The 500 in $1,500 or 1,000,500 is just more of the amount, so `mentions.parse` starts no mention
+// there.
+pub fn Number.is_rest_of_amount(self) -> Bool {
+  @setting.follows_amount and @setting.is_thousands and not @is_flagged
+}
+
+// Says whether renumbering could turn a mention into the rest of an amount. The next revision would
+// miss "$5,100 Across", so `renumbering` flags the 99 in "$5,99 Across" instead of writing that.
+pub fn Setting.would_join_amount(self, old_number: Int, new_number: Int) -> Bool {
+  @follows_amount and new_number is 100..=999 and old_number is not 100..=999
 }

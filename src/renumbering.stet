@@ -66,7 +66,7 @@ fn update(mention: Mention, moves: Moves) -> Mention {
       (result.members[at].standing is :certain)
         == (moves.get(Label { number: was.number, direction }) is some(some(now))
           and result.direction == now.direction
-          and not would_join_amount(was, now.number))
+          and not was.setting.would_join_amount(was.number, now.number))
     }
   }
 
@@ -146,12 +146,7 @@ fn have_all_turned(members: [Member], direction: Direction, moves: Moves) -> Boo
 // Returns what a certain number should now say, or none if it has to be flagged.
 fn new_label(member: Member, direction: Direction, moves: Moves) -> Label? {
   some(some(now)) = moves.get(Label { number: member.number, direction }) else return none
-  if would_join_amount(member, now.number) { none } else { now }
-}
-
-// "$5,99 Across" mustn't become "$5,100 Across", which the next revision would leave alone.
-fn would_join_amount(member: Member, new_number: Int) -> Bool {
-  member.setting.follows_amount and new_number is 100..=999 and member.number is not 100..=999
+  if member.setting.would_join_amount(member.number, now.number) { none } else { now }
 }
 
 // The mention's direction was `direction`, and is now `new_direction`.
