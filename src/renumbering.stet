@@ -96,27 +96,18 @@ fn update(mention: Mention, moves: Moves) -> Mention {
 
   claim every at, was in mention.members { result.members[at].gap == was.gap }
 
-  direction = mention.direction else return Mention {
-    ..mention,
-    members: mention.members.map(member => update_undirected(member, moves)),
-  }
-
-  var now = direction, word = mention.word
-  if have_all_turned(mention.members, direction, moves) {
+  var now = mention.direction, word = mention.word
+  if mention.direction is some(direction) and have_all_turned(mention.members, direction, moves) {
     now = direction.opposite()
     word = directions.opposite_word(word) else panic("a mention's direction is read from its word")
   }
 
   members = List.filled_by(mention.members.size, at => {
     member = mention.members[at]
-
-    // The 3 may be an Across answer in "See 3, 4 Down" or "3,500 down", but not in "é3, 4 Down".
-    is_bare = member.setting.is_thousands
-      or (not member.setting.is_sheltered and at + 1 < mention.members.size)
-    if member.standing is :doubtful and is_bare {
-      update_undirected(member, moves)
-    } else {
-      update_member(member, direction, now, moves)
+    match (member.standing, mention.direction) {
+      (:flagged, _) => member
+      (:certain, some(direction)) => renumber(member, direction, now, moves)
+      else => flag_if_disturbed(member, sole_direction(mention, at), moves)
     }
   })
 
@@ -124,7 +115,7 @@ fn update(mention: Mention, moves: Moves) -> Mention {
 }
 
 // A number may mean either direction, unless it's certain, is sheltered or has its own. A group of
-// thousands always may.
+// thousands always may. The claims use this to judge `sole_direction`, so keep the two separate.
 spec fn may_name(mention: Mention, at: Int, direction: Direction) -> Bool {
   mention.direction is none
     or mention.direction == direction
@@ -150,27 +141,34 @@ fn new_label(member: Member, direction: Direction, moves: Moves) -> Label? {
 }
 
 // The mention's direction was `direction`, and is now `new_direction`.
-fn update_member(
+fn renumber(
   member: Member,
   direction: Direction,
-  new_direction: Direction,
+  new_direction: Direction?,
   moves: Moves,
 ) -> Member {
-  label = Label { number: member.number, direction }
-  match member.standing {
-    :flagged => member
-    :doubtful => if is_undisturbed(label, moves) { member } else { flag(member) }
-    :certain => match new_label(member, direction, moves) {
-      some(now) if now.direction == new_direction => Member { ..member, number: now.number }
-      else => flag(member)
-    }
+  match new_label(member, direction, moves) {
+    some(now) if now.direction == new_direction => Member { ..member, number: now.number }
+    else => flag(member)
   }
 }
 
-fn update_undirected(member: Member, moves: Moves) -> Member {
-  is_current = Direction.all.all(
-    direction => is_undisturbed(Label { number: member.number, direction }, moves)
-  )
+// Returns the one direction that a doubtful number is judged in, or none if it's judged in both.
+fn sole_direction(mention: Mention, at: Size) -> Direction? {
+  setting = mention.members[at].setting
+  is_last = at + 1 == mention.members.size
+
+  // The 3 may be an Across answer in "3,500 down" or "See 3, 4 Down", but not in "é3, 4 Down".
+  if setting.is_thousands { return none }
+  if is_last or setting.is_sheltered { mention.direction } else { none }
+}
+
+fn flag_if_disturbed(member: Member, sole: Direction?, moves: Moves) -> Member {
+  is_current = Direction.all.all(direction => {
+    is_judged = sole is none or sole == direction
+    not is_judged or is_undisturbed(Label { number: member.number, direction }, moves)
+  })
+
   if is_current { member } else { flag(member) }
 }
 
