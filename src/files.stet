@@ -15,7 +15,7 @@ import ./recall
 pub data Refusal { message: Text }
 
 pub fn load_puzzle(file: cli.File, ignores_checksums: Bool) -> Puzzle {
-  bytes = io.read(file.path()) catch e { fail Refusal { message: e.unquoted() } }
+  bytes = io.read(file.path()) catch e { fail io_refusal(e) }
   puz.to_puzzle(puz_file.decode(bytes, ignores_checksums)) catch e { fail refusal(file, "{e}") }
 }
 
@@ -30,7 +30,7 @@ pub fn load_typed_grid(file: cli.File) -> Grid {
 }
 
 fn read_text(file: cli.File) -> Text {
-  io.read_text(file.path()) catch e { fail Refusal { message: e.unquoted() } }
+  io.read_text(file.path()) catch e { fail io_refusal(e) }
 }
 
 // Saves a puzzle that was made from `inputs`, none of which it ever replaces.
@@ -67,7 +67,7 @@ pub fn save_puzzle(puzzle: Puzzle, out: cli.File, inputs: [cli.File], may_replac
       fail refusal(out, "it already exists (--replace overwrites it)")
     }
 
-    fail Refusal { message: e.unquoted() }
+    fail io_refusal(e)
   }
 }
 
@@ -155,9 +155,7 @@ fn load_drafts(files: [cli.File], puzzle_file: cli.File, ignores_checksums: Bool
 
   var drafts = List<Draft>()
   for file in files {
-    is_puzzle = io.is_same_file(file.path(), puzzle_file.path()) catch e {
-      fail Refusal { message: e.unquoted() }
-    }
+    is_puzzle = io.is_same_file(file.path(), puzzle_file.path()) catch e { fail io_refusal(e) }
 
     if not is_puzzle {
       drafts.push(Draft { name: file.text(), puzzle: load_puzzle(file, ignores_checksums) })
@@ -231,7 +229,7 @@ fn update_texts(
   }) catch e {
     fail match e {
       Refusal(refused) => refused
-      io.Error(failure) => Refusal { message: failure.unquoted() }
+      io.Error(failure) => io_refusal(failure)
       else => refusal(file, "{e}")
     }
   }
@@ -240,3 +238,6 @@ fn update_texts(
 fn refusal(file: cli.File, reason: Str) -> Refusal {
   Refusal { message: "{file.text()}: {reason}" }
 }
+
+// The failure already names its file.
+fn io_refusal(failure: io.Error) -> Refusal { Refusal { message: failure.unquoted() } }
