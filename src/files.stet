@@ -3,13 +3,11 @@ import cli
 import io
 import ./grid { Grid }
 import ./grid_text
-import ./lengths
-import ./offers { Draft, Offers }
+import ./offers { Draft }
 import ./puz
 import ./puz_file
-import ./puzzle { Place, Puzzle }
+import ./puzzle { Puzzle }
 import ./puzzle_text
-import ./recall
 
 // Why a command did nothing, in words for the user.
 pub data Refusal { message: Text }
@@ -17,6 +15,26 @@ pub data Refusal { message: Text }
 pub fn load_puzzle(file: cli.File, ignores_checksums: Bool) -> Puzzle {
   bytes = io.read(file.path()) catch e { fail io_refusal(e) }
   puz.to_puzzle(puz_file.decode(bytes, ignores_checksums)) catch e { fail refusal(file, "{e}") }
+}
+
+// Skips the puzzle's own file, under any name.
+pub fn load_drafts(
+  files: [cli.File],
+  puzzle_file: cli.File,
+  ignores_checksums: Bool,
+) -> List<Draft> {
+  claim if succeeds { puz_file.decode never failed and puz.to_puzzle never failed }
+
+  var drafts = List<Draft>()
+  for file in files {
+    is_puzzle = io.is_same_file(file.path(), puzzle_file.path()) catch e { fail io_refusal(e) }
+
+    if not is_puzzle {
+      drafts.push(Draft { name: file.text(), puzzle: load_puzzle(file, ignores_checksums) })
+    }
+  }
+
+  drafts
 }
 
 pub fn load_typed_puzzle(file: cli.File) -> Puzzle {
@@ -71,138 +89,10 @@ pub fn save_puzzle(puzzle: Puzzle, out: cli.File, inputs: [cli.File], may_replac
   }
 }
 
-pub data Rewrite { puzzle: Puzzle, place: Place, replaced: Text }
-
-// Changes one text in place.
-pub fn rewrite(file: cli.File, place_name: Str, text: Str, ignores_checksums: Bool) -> Rewrite {
-  claim if succeeds {
-    last puz_file.encode(saved) returned _ and puz.has_texts_of(saved, result.puzzle)
-  }
-
-  var done: Rewrite? = none
-  update_texts(file, ignores_checksums, before => {
-    place = find_place(file, before, place_name)
-    var puzzle = before
-    replaced = puzzle.rewrite(place, text)
-    done = Rewrite { puzzle, place, replaced }
-    puzzle
-  })
-
-  done else panic("an update that succeeds has called its function")
-}
-
-pub data Recall { before: Puzzle, after: Puzzle, offers: Offers }
-
-// Fills in a puzzle's texts from its drafts, in place.
-pub fn recall_texts(
-  file: cli.File,
-  draft_files: [cli.File],
-  taken_names: [Text],
-  ignores_checksums: Bool,
-) -> Recall {
-  // The puzzle's is the only file that's written.
-  claim never uses files except [files.read, io.update]
-  claim before io.update(path, _, _, _) { path == file.path() }
-
-  // What's saved is the puzzle that was read, with the offers of the drafts that were read.
-  claim before offers.choose(drafts, _) { last load_drafts returned loaded and drafts == loaded }
-  claim before recall.apply(original, offered, _) {
-    puz.to_puzzle returned original and any offers.choose(_, target) returned chosen {
-      target == original.grid and identical(chosen, offered)
-    }
-  }
-
-  claim before puz_file.encode(saved) {
-    last recall.apply returned recalled and puz.has_texts_of(saved, recalled)
-  }
-
-  claim if succeeds {
-    last recall.apply(original, _, _) returned recalled
-      and result.before == original
-      and result.after == recalled
-  }
-
-  claim if succeeds and result.after != result.before {
-    last puz_file.encode(saved) returned _ and puz.has_texts_of(saved, result.after)
-  }
-
-  var done: Recall? = none
-  update_texts(file, ignores_checksums, before => {
-    // The drafts are read during the update, when no other run can replace the puzzle's file and
-    // make it pass for one of them.
-    chosen = offers.choose(load_drafts(draft_files, file, ignores_checksums), before.grid)
-    var taken = Set<Place>()
-    for name in taken_names {
-      place = find_place(file, before, name)
-      if not chosen.has(place) {
-        fail refusal(file, "no draft has anything to offer for {name}")
-      }
-
-      taken.add(place)
-    }
-
-    after = recall.apply(before, chosen, taken)
-    done = Recall { before, after, offers: chosen }
-    if after == before { none } else { after }
-  })
-
-  done else panic("an update that succeeds has called its function")
-}
-
-// Skips the puzzle's own file, under any name.
-fn load_drafts(files: [cli.File], puzzle_file: cli.File, ignores_checksums: Bool) -> List<Draft> {
-  claim if succeeds { puz_file.decode never failed and puz.to_puzzle never failed }
-
-  var drafts = List<Draft>()
-  for file in files {
-    is_puzzle = io.is_same_file(file.path(), puzzle_file.path()) catch e { fail io_refusal(e) }
-
-    if not is_puzzle {
-      drafts.push(Draft { name: file.text(), puzzle: load_puzzle(file, ignores_checksums) })
-    }
-  }
-
-  drafts
-}
-
-pub data Change { before: Puzzle, after: Puzzle }
-
-// Adds the answers' lengths to a puzzle's clues, in place.
-pub fn add_lengths(file: cli.File, ignores_checksums: Bool) -> Change {
-  // What's saved is the puzzle that was read, with its lengths.
-  claim before lengths.add(original) { puz.to_puzzle returned original }
-  claim before puz_file.encode(saved) {
-    last lengths.add returned added and puz.has_texts_of(saved, added)
-  }
-
-  claim if succeeds {
-    last lengths.add(original) returned added
-      and result.before == original
-      and result.after == added
-  }
-
-  claim if succeeds and result.after != result.before {
-    last puz_file.encode(saved) returned _ and puz.has_texts_of(saved, result.after)
-  }
-
-  var done: Change? = none
-  update_texts(file, ignores_checksums, before => {
-    after = lengths.add(before)
-    done = Change { before, after }
-    if after == before { none } else { after }
-  })
-
-  done else panic("an update that succeeds has called its function")
-}
-
-fn find_place(file: cli.File, puzzle: Puzzle, name: Str) -> Place {
-  puzzle.place_named(name) else fail refusal(file, "it has no clue called {name}")
-}
-
 // Saves the title, notes and clues of the puzzle that `change` returns, or leaves every byte as it
 // is if that's none. The grid stays the same, so the file keeps a solver's progress and all of its
 // sections.
-fn update_texts(
+pub fn update_texts(
   file: cli.File,
   ignores_checksums: Bool,
   change: fn(Puzzle) -> Puzzle? fails Refusal,
@@ -235,7 +125,7 @@ fn update_texts(
   }
 }
 
-fn refusal(file: cli.File, reason: Str) -> Refusal {
+pub fn refusal(file: cli.File, reason: Str) -> Refusal {
   Refusal { message: "{file.text()}: {reason}" }
 }
 

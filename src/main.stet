@@ -7,6 +7,7 @@ import ./drawing
 import ./escapes
 import ./files { Refusal }
 import ./grid_text
+import ./in_place
 import ./puz
 import ./puz_file
 import ./puzzle { Puzzle }
@@ -97,9 +98,9 @@ fn run(options: Options) -> Outcome {
   // The puzzle that's judged is the one that was saved, and the verdict is what the user gets.
   claim before verdict(judged, _) {
     (every files.save_puzzle(saved, _, _, _) returned _ { saved == judged })
-      and (every files.rewrite(_, _, _, _) returned done { done.puzzle == judged })
-      and (every files.recall_texts(_, _, _, _) returned done { done.after == judged })
-      and every files.add_lengths(_, _) returned done { done.after == judged }
+      and (every in_place.rewrite(_, _, _, _) returned done { done.puzzle == judged })
+      and (every in_place.recall_texts(_, _, _, _) returned done { done.after == judged })
+      and every in_place.add_lengths(_, _) returned done { done.after == judged }
   }
 
   claim if succeeds and options.command is not :print(_, _) {
@@ -112,7 +113,7 @@ fn run(options: Options) -> Outcome {
 
   // A recall replaces no written text without showing it.
   claim if succeeds {
-    every files.recall_texts(_, _, _, _) returned done {
+    every in_place.recall_texts(_, _, _, _) returned done {
       report.shows_replaced(result.output, done.before.texts(), done.after.texts())
     }
   }
@@ -132,15 +133,15 @@ fn run(options: Options) -> Outcome {
       typed = system.raw_name_bytes(text.text()).into_text()
         else fail Refusal { message: "the new text isn't valid UTF-8" }
 
-      done = files.rewrite(file, place, escapes.unescape(typed), options.ignore_checksums)
+      done = in_place.rewrite(file, place, escapes.unescape(typed), options.ignore_checksums)
       verdict(done.puzzle, preface: report.of_rewrite(done.place, done.replaced))
     }
     :recall(file, drafts, recall) => {
-      done = files.recall_texts(file, drafts, recall.taken, options.ignore_checksums)
+      done = in_place.recall_texts(file, drafts, recall.taken, options.ignore_checksums)
       verdict(done.after, preface: report.of_recall(done.before, done.after, done.offers))
     }
     :lengths(file) => {
-      done = files.add_lengths(file, options.ignore_checksums)
+      done = in_place.add_lengths(file, options.ignore_checksums)
       verdict(done.after, preface: report.of_lengths(done.before, done.after))
     }
     :check(file) => verdict(files.load_puzzle(file, options.ignore_checksums))
