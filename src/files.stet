@@ -89,14 +89,20 @@ pub fn save_puzzle(puzzle: Puzzle, out: cli.File, inputs: [cli.File], may_replac
   }
 }
 
-// Saves the title, notes and clues of the puzzle that `change` returns, or leaves every byte as it
-// is if that's none. The grid stays the same, so the file keeps a solver's progress and all of its
-// sections.
+// A change that was made in place, and the report that tells the user about it.
+pub data Change { before: Puzzle, after: Puzzle, report: Text }
+
+// Saves the title, notes and clues of the puzzle that `change` returns beside its report. The grid
+// stays the same, so the file keeps a solver's progress and all of its sections. If no text changes
+// it keeps every byte, unless `always_saves` is set.
 pub fn update_texts(
   file: cli.File,
   ignores_checksums: Bool,
-  change: fn(Puzzle) -> Puzzle? fails Refusal,
-) {
+  always_saves: Bool,
+  change: fn(Puzzle) -> (Puzzle, Text) fails Refusal,
+) -> Change {
+  // The update's function has to return the file's bytes, so the change is passed out here.
+  var done: Change? = none
   io.update(file.path(), contents => {
     // Nothing that came before the puzzle is lost, such as the rest of an archive.
     claim if succeeds {
@@ -105,17 +111,28 @@ pub fn update_texts(
 
     bytes = contents else fail io.error(file.path(), :missing)
     stored = puz_file.decode(bytes, ignores_checksums)
-    puzzle = change(puz.to_puzzle(stored)) else return bytes
-    if puz_file.header_start(bytes) > 0 {
-      fail refusal(file, "it has other data before the puzzle's header, which saving would destroy")
+    before = puz.to_puzzle(stored)
+    (after, report) = change(before)
+    saved = if always_saves or after != before {
+      if puz_file.header_start(bytes) > 0 {
+        fail refusal(
+          file,
+          "it has other data before the puzzle's header, which saving would destroy",
+        )
+      }
+
+      puz_file.encode(puz_file.File {
+        ..stored,
+        title: after.about.title,
+        clues: after.clues,
+        notes: after.about.notes,
+      })
+    } else {
+      copy bytes
     }
 
-    puz_file.encode(puz_file.File {
-      ..stored,
-      title: puzzle.about.title,
-      clues: puzzle.clues,
-      notes: puzzle.about.notes,
-    })
+    done = Change { before, after, report }
+    saved
   }) catch e {
     fail match e {
       Refusal(refused) => refused
@@ -123,6 +140,8 @@ pub fn update_texts(
       else => refusal(file, "{e}")
     }
   }
+
+  done else panic("an update that succeeds has called its function")
 }
 
 pub fn refusal(file: cli.File, reason: Str) -> Refusal {

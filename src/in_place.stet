@@ -1,43 +1,36 @@
 // The commands that change a puzzle's texts in its own file: clue, recall and lengths.
 import cli
 import io
-import ./files { load_drafts, refusal, update_texts }
+import ./files { Change, load_drafts, refusal, update_texts }
 import ./lengths
-import ./offers { Offers }
+import ./offers
 import ./puz
 import ./puz_file
 import ./puzzle { Place, Puzzle }
 import ./recall
+import ./report
 
-pub data Rewrite { puzzle: Puzzle, place: Place, replaced: Text }
-
-// Changes one text in place.
-pub fn rewrite(file: cli.File, place_name: Str, text: Str, ignores_checksums: Bool) -> Rewrite {
+// Changes one text, and saves the file even if that's the same as before.
+pub fn rewrite(file: cli.File, place_name: Str, text: Str, ignores_checksums: Bool) -> Change {
   claim if succeeds {
-    last puz_file.encode(saved) returned _ and puz.has_texts_of(saved, result.puzzle)
+    last puz_file.encode(saved) returned _ and puz.has_texts_of(saved, result.after)
   }
 
-  var done: Rewrite? = none
-  update_texts(file, ignores_checksums, before => {
+  update_texts(file, ignores_checksums, always_saves: true, before => {
     place = find_place(file, before, place_name)
-    var puzzle = before
-    replaced = puzzle.rewrite(place, text)
-    done = Rewrite { puzzle, place, replaced }
-    puzzle
+    var after = before
+    replaced = after.rewrite(place, text)
+    (after, report.of_rewrite(place, replaced))
   })
-
-  done else panic("an update that succeeds has called its function")
 }
 
-pub data Recall { before: Puzzle, after: Puzzle, offers: Offers }
-
-// Fills in a puzzle's texts from its drafts, in place.
+// Fills in a puzzle's texts from its drafts.
 pub fn recall_texts(
   file: cli.File,
   draft_files: [cli.File],
   taken_names: [Text],
   ignores_checksums: Bool,
-) -> Recall {
+) -> Change {
   // The puzzle's is the only file that's written.
   claim never uses files except [files.read, io.update]
   claim before io.update(path, _, _, _) { path == file.path() }
@@ -64,8 +57,7 @@ pub fn recall_texts(
     last puz_file.encode(saved) returned _ and puz.has_texts_of(saved, result.after)
   }
 
-  var done: Recall? = none
-  update_texts(file, ignores_checksums, before => {
+  update_texts(file, ignores_checksums, always_saves: false, before => {
     // The drafts are read during the update, when no other run can replace the puzzle's file and
     // make it pass for one of them.
     chosen = offers.choose(load_drafts(draft_files, file, ignores_checksums), before.grid)
@@ -80,16 +72,11 @@ pub fn recall_texts(
     }
 
     after = recall.apply(before, chosen, taken)
-    done = Recall { before, after, offers: chosen }
-    if after == before { none } else { after }
+    (after, report.of_recall(before, after, chosen))
   })
-
-  done else panic("an update that succeeds has called its function")
 }
 
-pub data Change { before: Puzzle, after: Puzzle }
-
-// Adds the answers' lengths to a puzzle's clues, in place.
+// Adds the answers' lengths to a puzzle's clues.
 pub fn add_lengths(file: cli.File, ignores_checksums: Bool) -> Change {
   // What's saved is the puzzle that was read, with its lengths.
   claim before lengths.add(original) { puz.to_puzzle returned original }
@@ -107,14 +94,10 @@ pub fn add_lengths(file: cli.File, ignores_checksums: Bool) -> Change {
     last puz_file.encode(saved) returned _ and puz.has_texts_of(saved, result.after)
   }
 
-  var done: Change? = none
-  update_texts(file, ignores_checksums, before => {
+  update_texts(file, ignores_checksums, always_saves: false, before => {
     after = lengths.add(before)
-    done = Change { before, after }
-    if after == before { none } else { after }
+    (after, report.of_lengths(before, after))
   })
-
-  done else panic("an update that succeeds has called its function")
 }
 
 fn find_place(file: cli.File, puzzle: Puzzle, name: Str) -> Place {

@@ -98,9 +98,7 @@ fn run(options: Options) -> Outcome {
   // The puzzle that's judged is the one that was saved, and the verdict is what the user gets.
   claim before verdict(judged, _) {
     (every files.save_puzzle(saved, _, _, _) returned _ { saved == judged })
-      and (every in_place.rewrite(_, _, _, _) returned done { done.puzzle == judged })
-      and (every in_place.recall_texts(_, _, _, _) returned done { done.after == judged })
-      and every in_place.add_lengths(_, _) returned done { done.after == judged }
+      and every files.update_texts(_, _, _, _) returned change { change.after == judged }
   }
 
   claim if succeeds and options.command is not :print(_, _) {
@@ -113,8 +111,8 @@ fn run(options: Options) -> Outcome {
 
   // A recall replaces no written text without showing it.
   claim if succeeds {
-    every in_place.recall_texts(_, _, _, _) returned done {
-      report.shows_replaced(result.output, done.before.texts(), done.after.texts())
+    every in_place.recall_texts(_, _, _, _) returned change {
+      report.shows_replaced(result.output, change.before.texts(), change.after.texts())
     }
   }
 
@@ -133,16 +131,16 @@ fn run(options: Options) -> Outcome {
       typed = system.raw_name_bytes(text.text()).into_text()
         else fail Refusal { message: "the new text isn't valid UTF-8" }
 
-      done = in_place.rewrite(file, place, escapes.unescape(typed), options.ignore_checksums)
-      verdict(done.puzzle, preface: report.of_rewrite(done.place, done.replaced))
+      change = in_place.rewrite(file, place, escapes.unescape(typed), options.ignore_checksums)
+      verdict(change.after, preface: change.report)
     }
     :recall(file, drafts, recall) => {
-      done = in_place.recall_texts(file, drafts, recall.taken, options.ignore_checksums)
-      verdict(done.after, preface: report.of_recall(done.before, done.after, done.offers))
+      change = in_place.recall_texts(file, drafts, recall.taken, options.ignore_checksums)
+      verdict(change.after, preface: change.report)
     }
     :lengths(file) => {
-      done = in_place.add_lengths(file, options.ignore_checksums)
-      verdict(done.after, preface: report.of_lengths(done.before, done.after))
+      change = in_place.add_lengths(file, options.ignore_checksums)
+      verdict(change.after, preface: change.report)
     }
     :check(file) => verdict(files.load_puzzle(file, options.ignore_checksums))
   }
