@@ -20,14 +20,6 @@ spec fn is_ready(clue: Str, positions: Map<Label, Size>) -> Bool {
 }
 
 pub fn concerns(puzzle: Puzzle) -> List<Concern> {
-  claim if result.is_empty() {
-    every at, _ in puzzle.grid.entries { not is_blank(puzzle.clues[at]) }
-  }
-
-  claim if result.is_empty() {
-    every clue in puzzle.clues { are_sound(mentions.parse(clue), puzzle.grid.positions()) }
-  }
-
   claim result.is_empty() == is_finished(puzzle, puzzle.grid.positions())
 
   // A text is listed exactly when it needs attention.

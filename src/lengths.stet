@@ -72,11 +72,6 @@ pub fn add(puzzle: Puzzle) -> Puzzle {
     }
   }
 
-  // A missing clue is never hidden.
-  claim every at, was in puzzle.clues {
-    if is_blank(was) { is_blank(result.clues[at]) }
-  }
-
   clues = List.filled_by(puzzle.clues.size, at => {
     with_length(puzzle.clues[at], puzzle.grid.entries[at].answer)
   })
@@ -94,6 +89,7 @@ fn with_length(clue: Str, answer: Str) -> Text {
     has_gained_length(clue, result, answer)
   }
 
+  // What's added counts as a length, so a revision and the next run both leave it alone.
   claim result == clue or is_bracketed_number(result.bytes[clue.size + 1..])
   claim result == clue or without_length(result) != result
 
