@@ -1,5 +1,5 @@
 import ./revision
-import ./samples { Sketch, Tile, Token, clue_of, drafts_of, puzzle_of }
+import ./samples { Sketch, TileChange, Token, clue_of, drafts_of, puzzle_of }
 
 fn recalled(puzzle: Puzzle, drafts: [Puzzle], taken: [Place]) -> Puzzle {
   apply(puzzle, offers.choose(drafts_of(drafts), puzzle.grid), Set.of(taken))
@@ -60,7 +60,7 @@ fn filled(sketch: Sketch, texts: [[Token; 4]; 7]) -> Puzzle {
 
 test "after squares are changed and changed back, a recall restores the clues" (
   start: Sketch,
-  changes: [(u8, Tile); 3],
+  changes: [TileChange; 3],
 ) {
   grid = start.grid()
   count = grid.entries.size
@@ -69,10 +69,9 @@ test "after squares are changed and changed back, a recall restores the clues" (
   })
 
   first = Puzzle(About {}, grid, clues)
-  var sketch = copy start, puzzle = first
-  for (square, tile) in changes {
-    sketch.tiles[Int(square) % (start.width * start.height)] = tile
-    puzzle = revision.revise(puzzle, sketch.grid()).puzzle
+  var puzzle = first
+  for made in 1..=changes.size {
+    puzzle = revision.revise(puzzle, start.changed(changes[..made]).grid()).puzzle
   }
 
   back = revision.revise(puzzle, grid).puzzle
@@ -90,15 +89,11 @@ fn without_numbers(text: Str) -> List<u8> {
 
 test "a recall writes only what a revision would, keeps my words, and changes nothing twice" (
   sketch: Sketch,
-  changes: [(u8, Tile); 2],
+  changes: [TileChange; 2],
   texts: [[[Token; 4]; 7]; 2],
   takes_title: Bool,
 ) {
-  var other = copy sketch
-  for (square, tile) in changes {
-    other.tiles[Int(square) % (sketch.width * sketch.height)] = tile
-  }
-
+  other = sketch.changed(changes)
   drafts = [filled(sketch, texts[0]), filled(other, texts[1])]
   before = revision.revise(revision.revise(drafts[0], other.grid()).puzzle, sketch.grid()).puzzle
   taken: List<Place> = if takes_title { [:title] } else { [] }

@@ -1,5 +1,5 @@
 import ./grid { Entry }
-import ./samples { Sketch, Tile, grid_of }
+import ./samples { Sketch, TileChange, grid_of }
 
 test "clues and mentions follow their answers when a black square moves" {
   about = About { title: "For 3-Across", author: "3 Across", notes: "See 2 Down" }
@@ -59,10 +59,8 @@ test "any new grid gets the clues that a model gives it" (before: Sketch, after:
   compare_with_model(before.grid(), after.grid())
 }
 
-test "so does a grid with a few squares changed" (before: Sketch, changes: [(u8, Tile); 2]) {
-  var after = copy before
-  for (at, tile) in changes { after.tiles[Int(at) % (before.width * before.height)] = tile }
-  compare_with_model(before.grid(), after.grid())
+test "so does a grid with a few squares changed" (before: Sketch, changes: [TileChange; 2]) {
+  compare_with_model(before.grid(), before.changed(changes).grid())
 }
 
 // Returns the entry that has the clue with this number, and what that clue mentions.
@@ -75,15 +73,14 @@ fn find_clue(puzzle: Puzzle, number: Int) -> (Entry, Text)? {
 
 test "over many revisions, a clue keeps its answer, and a mention its target or its flag" (
   start: Sketch,
-  changes: [(u8, Tile); 6],
+  changes: [TileChange; 6],
 ) {
   first = start.grid()
   count = first.entries.size
   clues = List.filled_by(count, at => "Clue N{at}; not {first.entries[(at + 1) % count].label}")
-  var sketch = copy start, puzzle = Puzzle(About {}, first, clues)
-  for (square, tile) in changes {
-    sketch.tiles[Int(square) % (start.width * start.height)] = tile
-    revised = revise(puzzle, sketch.grid()).puzzle
+  var puzzle = Puzzle(About {}, first, clues)
+  for made in 1..=changes.size {
+    revised = revise(puzzle, start.changed(changes[..made]).grid()).puzzle
     for number in 0..count {
       (entry, mention) = find_clue(revised, number) else continue
       (_, earlier) = find_clue(puzzle, number) else panic("a clue came back from nowhere")

@@ -41,6 +41,15 @@ pub fn Sketch.grid(self) -> Grid {
   Grid(@width, @height, @tiles[..@width * @height].map(tile => tile.square()))
 }
 
+// Puts a tile on a square, whose position wraps around to stay inside the sketch.
+pub type TileChange = (u8, Tile)
+
+pub fn Sketch.changed(self, changes: [TileChange]) -> Sketch {
+  var sketch = copy self
+  for (square, tile) in changes { sketch.tiles[Int(square) % (@width * @height)] = tile }
+  sketch
+}
+
 // Gives each answer a clue that says where it was, such as "was across 3".
 pub fn clued(grid: Grid) -> Puzzle {
   Puzzle(
