@@ -3,17 +3,60 @@ import ./samples { Token, chars_with, clue_of }
 fn across(number: Int) -> Label { Label { number, direction: :across } }
 fn down(number: Int) -> Label { Label { number, direction: :down } }
 
-fn updated(text: Str) -> Text {
-  var moves = Moves()
-  moves[across(1)] = across(1)
-  moves[across(2)] = across(3)
-  moves[across(3)] = across(2)
-  moves[across(4)] = none
-  moves[across(5)] = down(50)
-  moves[across(6)] = down(60)
-  moves[down(1)] = down(1)
-  moves[down(3)] = across(10)
-  update_text(text, moves)
+// An old label, and what a revision has made of it.
+type Move = (Label, Label?)
+
+const example_moves: List<Move> = [
+  (across(1), across(1)),
+  (across(2), across(3)),
+  (across(3), across(2)),
+  (across(4), none),
+  (across(5), down(50)),
+  (across(6), down(60)),
+  (down(1), down(1)),
+  (down(3), across(10)),
+]
+
+fn updated(text: Str, moves: List<Move> = example_moves) -> Text {
+  update_text(text, Map.of_pairs(moves))
+}
+
+// The tests often follow 47, since no Token can put that in a clue.
+fn with_47_moved(text: Str) -> Text {
+  updated(text, [(across(47), across(58)), (down(47), down(58))])
+}
+
+// This reads the text as a solver would.
+fn expect_current_or_flagged(text: Str) {
+  expect not with_47_moved(text).replace("[47?]", "").contains("47")
+}
+
+// What a revision may do to a label. An unused one named no answer in the old grid.
+type Fate = unused | kept | renumbered | turned | unmatched
+
+fn Fate.moves(self, label: Label) -> List<Move> {
+  match self {
+    :unused => []
+    :kept => [(label, label)]
+    :renumbered => [(label, Label { ..label, number: 58 })]
+    :turned => [(label, Label { ..label, direction: label.direction.opposite() })]
+    :unmatched => [(label, none)]
+  }
+}
+
+// What a revision does to the two labels that have one number.
+data Fates { across: Fate, down: Fate }
+
+fn Fates.moves(self, number: Int) -> List<Move> {
+  @across.moves(across(number)) + @down.moves(down(number))
+}
+
+fn Fates.disturb_either(self) -> Bool {
+  @across is not :unused | :kept or @down is not :unused | :kept
+}
+
+fn shown(number: Int, is_flagged: Bool) -> Text {
+  if is_flagged { "[{number}?]" } else { "{number}" }
 }
 
 test "a mention follows its target, and keeps its spelling" {
@@ -114,8 +157,7 @@ test "a number that's listed with a flag is a mention in the next revision" {
   expect updated("2 or 3%") == "[2?] or 3%" and updated("[2?] or 3%") == "[2?] or [3?]%"
 }
 
-// This reads the text as a solver would, with no help from `mentions.parse`. No token has a digit
-// above 3.
+// This reads the text as a solver would, with no help from `mentions.parse`.
 test "whatever surrounds a mention, it's current or flagged after each of two revisions" (
   lead: List<Token>,
   rest: List<Token>,
@@ -123,13 +165,8 @@ test "whatever surrounds a mention, it's current or flagged after each of two re
 ) {
   (word, turned) = each((" Across", " Down"), ("-across", "-down"), ("A", "D"))
   second = if turns { down(58) } else { across(58) }
-  var moves = Moves()
-  moves[across(47)] = second
-  once = update_text("{clue_of(lead)} 47{word} {clue_of(rest)}", moves)
-
-  moves = Moves()
-  moves[second] = across(69)
-  twice = update_text(once, moves)
+  once = updated("{clue_of(lead)} 47{word} {clue_of(rest)}", [(across(47), second)])
+  twice = updated(once, [(second, across(69))])
 
   if once.contains("47") {
     expect once.contains(" [47?]{word} ") and twice.contains(" [47?]{word} ")
@@ -142,18 +179,6 @@ test "whatever surrounds a mention, it's current or flagged after each of two re
 test "a mention that's typeset with another space or dash doesn't go stale" {
   expect updated("2\u{2007}Across, 2\u{200b} Across") == "3\u{2007}Across, 3\u{200b} Across"
   expect updated("2—Across, 2−Across") == "[2?]—Across, [2?]−Across"
-}
-
-fn with_47_moved(text: Str) -> Text {
-  var moves = Moves()
-  moves[across(47)] = across(58)
-  moves[down(47)] = down(58)
-  update_text(text, moves)
-}
-
-// This reads the text as a solver would.
-fn expect_current_or_flagged(text: Str) {
-  expect not with_47_moved(text).replace("[47?]", "").contains("47")
 }
 
 test "no space, dash or invisible character hides a mention" {
@@ -234,33 +259,13 @@ test "no mark beside a number hides it, unless it makes a price or a percentage"
   }
 }
 
-// What a revision may do to a label. An unused one named no answer in the old grid.
-type Fate = unused | kept | renumbered | turned | unmatched
-
-fn moves_of(fates: [(Label, Fate)]) -> Moves {
-  var moves = Moves()
-  for (label, fate) in fates {
-    match fate {
-      :unused => {}
-      :kept => moves[label] = label
-      :renumbered => moves[label] = Label { ..label, number: 58 }
-      :turned => moves[label] = Label { ..label, direction: label.direction.opposite() }
-      :unmatched => moves[label] = none
-    }
-  }
-
-  moves
-}
-
 test "a bare number is flagged exactly when either of its answers is disturbed" {
-  fates = [(across(47), each(Fate.all)), (down(47), each(Fate.all))]
-  moves = moves_of(fates)
+  fates = Fates { across: each(Fate.all), down: each(Fate.all) }
   text = "47: with 47, see also 47; see #47; Across 47; 47 (Across); 47-Acr.; <i>47</i>-Across; "
     + "47 A; Catch-47; 47's partner; 1, 47 and 47; 47-47; 47,47; (47) or 47"
-  is_current = fates.all(((_, fate)) => fate is :unused | :kept)
-  once = update_text(text, moves)
-  expect once == if is_current { text } else { text.replace("47", "[47?]") }
-  expect update_text(once, moves) == once
+  once = updated(text, fates.moves(47))
+  expect once == if fates.disturb_either() { text.replace("47", "[47?]") } else { text }
+  expect updated(once, fates.moves(47)) == once
 }
 
 test "a bare number in a word, an amount or an answer's length is left alone" {
@@ -295,10 +300,9 @@ test "a number that only comes close to one of those is flagged" {
 }
 
 test "every group of thousands is left alone, unless it's part of a mention" {
-  var moves = Moves()
-  moves[across(470)] = none
-  expect update_text("470,470,470; 1,470; 1000,470", moves) == "470,470,470; 1,470; 1000,[470?]"
-  expect update_text("See 470,000,470; see 1, 470%", moves) == "See [470?],000,470; see 1, [470?]%"
+  moves: List<Move> = [(across(470), none)]
+  expect updated("470,470,470; 1,470; 1000,470", moves) == "470,470,470; 1,470; 1000,[470?]"
+  expect updated("See 470,000,470; see 1, 470%", moves) == "See [470?],000,470; see 1, [470?]%"
 }
 
 test "a sheltered number before a list's direction is judged in that one alone" {
@@ -323,50 +327,37 @@ test "thousands before a mention are flagged, or left alone if they can't be a l
 }
 
 test "a list that a revision turns into thousands doesn't go stale in the next" {
-  var moves = Moves()
-  moves[across(99)] = across(100)
-  expect update_text("See 1,99 Across", moves) == "See 1,100 Across"
-
-  moves = Moves()
-  moves[down(1)] = down(2)
-  expect update_text("See 1,100 Across", moves) == "See [1?],100 Across"
+  expect updated("See 1,99 Across", [(across(99), across(100))]) == "See 1,100 Across"
+  expect updated("See 1,100 Across", [(down(1), down(2))]) == "See [1?],100 Across"
 }
 
 test "a mention after an amount is flagged only where its new number could join that" {
-  var moves = Moves()
-  moves[across(98)] = across(99)
-  moves[across(99)] = each(across(100), down(100))
-  expect update_text("$5,98 Across; $5,99 Across", moves) == "$5,99 Across; $5,[99?] Across"
-  expect update_text("$5, 99 Across", moves).starts_with("$5, 100 ")
+  moves: List<Move> = [(across(98), across(99)), (across(99), each(across(100), down(100)))]
+  expect updated("$5,98 Across; $5,99 Across", moves) == "$5,99 Across; $5,[99?] Across"
+  expect updated("$5, 99 Across", moves).starts_with("$5, 100 ")
 }
 
 // One group of some thousands, and what a revision does to the answers that have its number.
-data Group { is_flagged: Bool, across: Fate, down: Fate }
+data Group { is_flagged: Bool, fates: Fates }
 
-fn shown(number: Int, is_flagged: Bool) -> Text {
-  if is_flagged { "[{number}?]" } else { "{number}" }
-}
-
-// No token has a digit above 3.
 test "each group of thousands in a list is treated as a bare number, whatever is flagged" (
   lead: List<Token>,
   groups: [Group; 3],
   rest: List<Token>,
 ) {
   numbers: List<Int> = each([4, 500], [47, 500, 600], [470, 500])
-  var fates = List<(Label, Fate)>(), before = List<Text>(), after = List<Text>()
+  var moves = List<Move>(), before = List<Text>(), after = List<Text>()
   for at, number in numbers {
     group = groups[at]
-    fates.extend([(across(number), group.across), (down(number), group.down)])
-    is_current = group.across is :unused | :kept and group.down is :unused | :kept
+    moves.append(group.fates.moves(number))
     before.push(shown(number, group.is_flagged))
-    after.push(shown(number, group.is_flagged or not is_current))
+    after.push(shown(number, group.is_flagged or group.fates.disturb_either()))
   }
 
   ending =
     each(" Across", "-Down", "D", " down", " or 1-Across", "- and 1 Down", ", 1 and 2 Across")
   text = "{clue_of(lead)} {before.join(",")}{ending} {clue_of(rest)}"
-  expect update_text(text, moves_of(fates)).contains(" {after.join(",")}{ending[..1]}")
+  expect updated(text, moves).contains(" {after.join(",")}{ending[..1]}")
 }
 
 test "thousands that can't be a list are left alone, wherever a direction follows" (
@@ -376,8 +367,9 @@ test "thousands that can't be a list are left alone, wherever a direction follow
 ) {
   amount = each("$4,500", "€4,500,500", "4,000", "4,050,500", "4,500,000")
   ending = each(" Across", "D", " or 1-Across", " or [1?]-Across", "- and 1 Down")
-  moves = moves_of([(across(4), fate), (down(4), fate), (across(500), fate), (down(500), fate)])
-  expect update_text("{clue_of(lead)} pay {amount}{ending} {clue_of(rest)}", moves)
+  fates = Fates { across: fate, down: fate }
+  moves = fates.moves(4) + fates.moves(500)
+  expect updated("{clue_of(lead)} pay {amount}{ending} {clue_of(rest)}", moves)
     .contains(" pay {amount}{ending[..1]}")
 }
 
@@ -410,15 +402,16 @@ test "a list with bare commas stays current or flagged as its numbers change siz
   for (shifted, step) in [(Direction.across, each(1..5)), (:down, 1), (:across, 1)] {
     was = shifts
     shifts[Int(shifted)] += step
-    var moves = Moves()
-    moves[across(7)] = across(7)
+    var moves: List<Move> = [(across(7), across(7))]
     for direction in Direction.all {
       for answer in 0..5 {
-        moves[shifted_label(direction, answer, was)] = shifted_label(direction, answer, shifts)
+        moves.push(
+          (shifted_label(direction, answer, was), shifted_label(direction, answer, shifts))
+        )
       }
     }
 
-    text = update_text(text, moves)
+    text = updated(text, moves)
     numbers = text[lead.size..text.size - ending.size].split(',').list()
     for at, (direction, answer) in listed {
       current = shifted_label(direction, answer, shifts).number
@@ -435,20 +428,18 @@ test "a number that ends a line isn't renumbered by the direction that starts th
 
 const line_breaks = ["\n", "\r\n", "\r", "\u{b}", "\u{c}", "\u{85}", "\u{2028}", "\u{2029}"]
 
-// Each line is drawn, so the break may fall anywhere in a list. No token has a digit above 3.
+// Each line is drawn, so the break may fall anywhere in a list.
 test "a number whose only direction is on a later line is treated as a bare one" (
   rest_of_line: List<Token>,
   next_line: List<Token>,
-  fates: [Fate; 2],
+  fates: Fates,
 ) {
   numbers = each("47", "47-", "47 and", "47- or 1", "47, 1 and 2")
   ending = each("Across", " -Down", "D", "1 Across", "and 1-Down", "1- and\n2-Across")
   undirected = rest_of_line.filter(token => token is :one | :dash | :comma | :conjunction | :space)
   text = "With {numbers} {clue_of(undirected)}{each(line_breaks)}{clue_of(next_line)}{ending}"
-
-  is_current = fates.all(fate => fate is :unused | :kept)
-  expect update_text(text, moves_of([(across(47), fates[0]), (down(47), fates[1])]))
-    .starts_with("With {shown(47, is_flagged: not is_current)}")
+  expect updated(text, fates.moves(47))
+    .starts_with("With {shown(47, is_flagged: fates.disturb_either())}")
 }
 
 test "a mention is renumbered when the clue's next words begin like a direction" {
@@ -457,23 +448,18 @@ test "a mention is renumbered when the clue's next words begin like a direction"
 }
 
 test "a number before a spaced hyphen and the word a doesn't go stale" {
-  var moves = Moves()
-  moves[down(4)] = down(2)
-  expect update_text("With 4 - a phrase", moves) == "With [4?] - a phrase"
+  expect updated("With 4 - a phrase", [(down(4), down(2))]) == "With [4?] - a phrase"
 }
 
-// No token has a digit above 3.
 test "a number that a space parts from a lone A or D is treated as a bare one" (
   lead: List<Token>,
   dashes: [Bool; 2],
   rest: List<Token>,
-  fates: [Fate; 2],
+  fates: Fates,
 ) {
   (before, after) = (if dashes[0] { "-" } else { "" }, if dashes[1] { "–" } else { "" })
   gap = before + each(" ", "\u{a0}", "\t", " \u{200b}") + after
   text = "{clue_of(lead)} 47{gap}{each("a", "A", "d", "D")} {clue_of(rest)}"
-
-  is_current = fates.all(fate => fate is :unused | :kept)
-  expect update_text(text, moves_of([(across(47), fates[0]), (down(47), fates[1])]))
-    .contains(" {shown(47, is_flagged: not is_current)}{gap}")
+  expect updated(text, fates.moves(47))
+    .contains(" {shown(47, is_flagged: fates.disturb_either())}{gap}")
 }

@@ -59,7 +59,9 @@ pub fn clued(grid: Grid) -> Puzzle {
   )
 }
 
-// Generated clues are made of these, so that they often hold mentions and near misses.
+// Generated clues are made of these, so that they often hold mentions and near misses. None has a
+// digit above 3, so a test can put a number such as 47 among them and find it again by searching
+// the text, with no fear that the tokens have spelled it too.
 pub table Token | text: Str {
   one           | "1"
   two           | "2"
@@ -80,6 +82,8 @@ pub table Token | text: Str {
   bracket       | "["
   stop          | "."
 }
+
+expect Token.all.all(token => not token.text.bytes.any(byte => byte is '4'..='9'))
 
 pub fn clue_of(tokens: [Token]) -> Text { tokens.map(token => token.text).join("") }
 
