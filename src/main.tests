@@ -23,6 +23,12 @@ const typed = """
 
   """
 
+// The grid of examples/small.txt.
+const small_grid = "CAT#ON\nA#O##(E)\nBO[WEL]S#T\n"
+
+// This has the same answers, under other numbers.
+const moved_grid = "ON#CAT#\n#(E)#A#O#\n#T#BO[WEL]S\n"
+
 // Runs a test's commands on a machine that has a.txt, and a.puz built from it.
 fn with_puzzle(scene: fn()) {
   scenarios.run(
@@ -112,7 +118,7 @@ test "bad input is refused, and nothing is written" with scenarios {
 
 test "a wrong checksum is refused unless it's ignored" with scenarios {
   with_puzzle(() => {
-    var bytes = read_file_bytes("a.puz") else panic("it was just built")
+    var bytes = bytes_of("a.puz")
     bytes[0] ^= 1
     write_file("b.puz", bytes)
     expect run_command("print b.puz").stderr.contains("a checksum is wrong")
@@ -132,7 +138,7 @@ table Reader | arguments: Str {
 
 // Changes the first byte of `part` in a.puz, and returns the file's new bytes.
 fn damage(part: Str, byte: u8) -> List<u8> {
-  var bytes = read_file_bytes("a.puz") else panic("it was just built")
+  var bytes = bytes_of("a.puz")
   bytes[bytes.find_bytes(part) else panic("the file has no such part")] = byte
   write_file("a.puz", bytes)
   bytes
@@ -203,6 +209,10 @@ test "revise writes the new puzzle, and accounts for every clue" with scenarios 
   })
 }
 
+// The grid of a.puz, with Across and Down swapped.
+const flipped_grid = "(C)AB\nA#O\nTO[WEL]"
+
+// A title and notes that have mentions, and credits that only seem to.
 const about_lines =
   "Title: For 3-Across\nAuthor: Ann, 3 Across\nCopyright: © 2 Down\nNotes: See 2 Down\n"
 
@@ -210,13 +220,13 @@ test "revise keeps the credits, circles and rebuses, and updates the title and n
     with scenarios {
   with_puzzle(() => {
     write_file("c.txt", typed.replace("Title: Café\n", about_lines))
-    write_file("grid", "(C)AB\nA#O\nTO[WEL]")
+    write_file("grid", flipped_grid)
     _ = run_command("build c.txt -o c.puz")
     expect run_command("revise c.puz --grid grid -o b.puz").stdout
       .contains("Mentions changed:\n  Title: For 2-Down\n  Notes: See 3 Across\n")
     expect run_command("print b.puz").stdout.starts_with(
       "Title: For 2-Down\nAuthor: Ann, 3 Across\nCopyright: © 2 Down\nNotes: See 3 Across\n"
-        + "\nGrid:\n(C)AB\nA#O\nTO[WEL]\n"
+        + "\nGrid:\n{flipped_grid}\n"
     )
   })
 }
@@ -241,7 +251,7 @@ test "clue changes one text and nothing else, and shows what it replaced" with s
 
 test "a flipped grid is still finished" with scenarios {
   with_puzzle(() => {
-    write_file("grid", "(C)AB\nA#O\nTO[WEL]")
+    write_file("grid", flipped_grid)
     expect run_command("revise a.puz --grid grid -o b.puz") == CommandResult {
       stdout: "Kept 4 of 4 clues.\n\nMentions changed:\n  3 Across TOWEL: Dryer for a wet 1-Down\n\n"
         + finished,
@@ -301,9 +311,17 @@ test "clue refuses a place or a file that isn't there" with scenarios {
   })
 }
 
-fn stored(path: Str) -> puz_file.File {
-  puz_file.decode(read_file_bytes(path) else panic("it's missing"))
+fn bytes_of(path: Str) -> List<u8> { read_file_bytes(path) else panic("it's missing") }
+
+// Saves a file as a solver's app would, with one letter filled in and a section for the timer,
+// which xword doesn't know.
+fn save_with_progress(path: Str, edit file: puz_file.File) {
+  file.progress[0] = file.solution[0]
+  file.sections.push(puz_file.Section { name: ['L', 'T', 'I', 'M'], body: "8,1".bytes })
+  write_file(path, puz_file.encode(file))
 }
+
+fn stored(path: Str) -> puz_file.File { puz_file.decode(bytes_of(path)) }
 
 test "every command refuses a file with a clue too few, and saves nothing" with scenarios {
   with_puzzle(() => {
@@ -322,9 +340,7 @@ test "every command refuses a file with a clue too few, and saves nothing" with 
 test "clue keeps a solver's progress and sections that it doesn't know" with scenarios {
   with_puzzle(() => {
     var file = stored("a.puz")
-    file.progress[0] = 'C'
-    file.sections.push(puz_file.Section { name: ['L', 'T', 'I', 'M'], body: "8,1".bytes })
-    write_file("a.puz", puz_file.encode(file))
+    save_with_progress("a.puz", edit file)
     expect run_command("clue a.puz 1D Hack").exit_code == 0
     file.clues[1] = "Hack"
     expect stored("a.puz") == file
@@ -357,9 +373,6 @@ test "a reader that goes away ends the tool with 141" with scenarios {
   })
 }
 
-// This has the same answers as the example puzzle, under other numbers.
-const moved_grid = "ON#CAT#\n#(E)#A#O#\n#T#BO[WEL]S\n"
-
 // Builds c.puz from this text, and writes that grid to moved.txt.
 fn build_for_moving(text: Str) {
   write_file("c.txt", text)
@@ -370,7 +383,7 @@ fn build_for_moving(text: Str) {
 test "revise flags and lists bare numbers whose answers have moved" with scenarios {
   with_puzzle(() => {
     build_for_moving(
-      "Title: Apollo 3\nNotes: Start at 3-Acr.\nGrid:\nCAT#ON\nA#O##(E)\nBO[WEL]S#T\n"
+      "Title: Apollo 3\nNotes: Start at 3-Acr.\nGrid:\n{small_grid}"
         + "Across:\n1. With 3, a phrase\n3. See also 5\n5. See 3, 4 Down\n"
         + "Down:\n1. 2's ride (3)\n2. Neither 1 nor 4 Down\n4. Catch-22\n"
     )
@@ -425,13 +438,14 @@ test "a mention of nothing is caught when the next words begin like a direction"
   })
 }
 
-const circled = "Title: 3D Special\nGrid:\nCAT#ON\n(A)#O##(E)\nBO(WEL)S#T\n"
+// The answers of `small_grid` with more circles, and clues whose numbers no revision should flag.
+const circles_and_plain_numbers = "Title: 3D Special\nGrid:\nCAT#ON\n(A)#O##(E)\nBO(WEL)S#T\n"
   + "Across:\n1. U2's 3rd mouser (3)\n3. Not 4% off (1,1)\n5. Depths of 2,000 leagues (4-2)\n"
   + "Down:\n1. Ride for $4 at 3:10 (3)\n2. Dryer, 2.5 feet long, for 003\n4. Trap for 5 (1, 2)\n"
 
 test "--set keeps the circle under a new letter" with scenarios {
   with_puzzle(() => {
-    build_for_moving(circled)
+    build_for_moving(circles_and_plain_numbers)
     changes = "--set r2c6=U --set 'r3c3=[WEL]' --set r2c1=# --set 'r1c1=(C)'"
     expect run_command("revise c.puz {changes} -o b.puz") == CommandResult {
       exit_code: 1,
@@ -458,21 +472,19 @@ test "--set keeps the circle under a new letter" with scenarios {
 
 test "--set goes by the circles of --grid, and ordinary numbers stay as they are" with scenarios {
   with_puzzle(() => {
-    build_for_moving(circled)
+    build_for_moving(circles_and_plain_numbers)
     expect run_command("revise c.puz --grid moved.txt --set r2c2=E --set r2c6=O -o b.puz")
       == CommandResult { stdout: "Kept 6 of 6 clues.\n\n" + finished }
-    expect run_command("print b.puz --grid")
-      == CommandResult { stdout: "ON#CAT#\n#(E)#A#O#\n#T#BO[WEL]S\n" }
+    expect run_command("print b.puz --grid") == CommandResult { stdout: moved_grid }
   })
 }
 
-const one_text = """
+// The first draft, one.puz, has every clue and no flag.
+const finished_draft = """
   Title: Apollo 5
   Notes: Start at 3 Across
   Grid:
-  CAT#ON
-  A#O##(E)
-  BO[WEL]S#T
+  {small_grid}
   Across:
   1. Mouser
   3. Not off
@@ -483,7 +495,8 @@ const one_text = """
   4. See 3 Across
   """
 
-const two_text = """
+// In the second, two.puz, CAT and ON are gone, and the mentions of CAT are flagged.
+const flagged_draft = """
   Title: Apollo [5?]
   Grid:
   CATS#N
@@ -498,12 +511,11 @@ const two_text = """
   3. See 1 Across
   """
 
-const now_text = """
+// In now.puz those answers are back, but some clues are blank and others are still flagged.
+const puzzle_with_gaps = """
   Title: Apollo [5?]
   Grid:
-  ON#CAT#
-  #(E)#A#O#
-  #T#BO[WEL]S
+  {moved_grid}
   Across:
   1. Lit
   Down:
@@ -516,7 +528,7 @@ fn with_drafts(scene: fn()) {
   scenarios.run(
     main,
     autostart: false,
-    files: [("one.txt", one_text), ("two.txt", two_text), ("now.txt", now_text)],
+    files: [("one.txt", finished_draft), ("two.txt", flagged_draft), ("now.txt", puzzle_with_gaps)],
     () => {
       expect run_command("build one.txt -o one.puz") == CommandResult { stdout: finished }
       expect run_command("build two.txt -o two.puz").exit_code == 1
@@ -651,9 +663,7 @@ test "recall keeps the grid, the credits, a solver's progress and unknown sectio
     var file = stored("now.puz")
     file.author = "Ann [1?]"
     file.copyright = "© 1 Across"
-    file.progress[0] = 'O'
-    file.sections.push(puz_file.Section { name: ['L', 'T', 'I', 'M'], body: "8,1".bytes })
-    write_file("now.puz", puz_file.encode(file))
+    save_with_progress("now.puz", edit file)
     expect run_command("recall now.puz two.puz").exit_code == 1
     file.clues[3] = "Taxi for a [1?] Across"
     file.clues[5] = "Innards of [1?] Across"
@@ -681,12 +691,10 @@ test "whatever fails, a recall leaves the old file or the new one" with scenario
   with_drafts(() => check_all_or_nothing("recall now.puz one.puz two.puz"))
 }
 
-const small_grid = "Grid:\nCAT#ON\nA#O##(E)\nBO[WEL]S#T\n"
-
 test "lengths adds each missing length once, and a revision keeps them" with scenarios {
   with_puzzle(() => {
     build_for_moving(
-      "Title: Small Change\nNotes: Start at 3 Across\n{small_grid}"
+      "Title: Small Change\nNotes: Start at 3 Across\nGrid:\n{small_grid}"
         + "Across:\n1. Mouser\n3. Not off (1,1)\n5. Depths\n"
         + "Down:\n1. Taxi (abbr.)\n2. Dryer (3) for a wet 1 Across\n4. See 5 Across\n"
     )
@@ -700,10 +708,7 @@ test "lengths adds each missing length once, and a revision keeps them" with sce
         Notes: Start at 3 Across
 
         Grid:
-        CAT#ON
-        A#O##(E)
-        BO[WEL]S#T
-
+        {small_grid}
         Across:
         1 CAT: Mouser (3)
         3 ON: Not off (1,1)
@@ -739,7 +744,7 @@ test "lengths lists those that don't add up, and then gives the verdict" with sc
   with_puzzle(() => {
     write_file(
       "d.txt",
-      "{small_grid}Across:\n1. Mouser(3)\n3. Not off since the Armada (1588)\n5. Depths (4)\n"
+      "Grid:\n{small_grid}Across:\n1. Mouser(3)\n3. Not off since the Armada (1588)\n5. Depths (4)\n"
         + "Down:\n1. Taxi (1-2)\n2. Dryer for a wet [1?] Across\n4. Trap (1, 3)\n",
     )
     expect run_command("build d.txt -o d.puz") == CommandResult {
@@ -804,9 +809,7 @@ test "lengths changes nothing in the file but its clues" with scenarios {
     file.author = "Ann"
     file.copyright = "© Bo"
     file.notes = "Easy"
-    file.progress[0] = 'C'
-    file.sections.push(puz_file.Section { name: ['L', 'T', 'I', 'M'], body: "8,1".bytes })
-    write_file("a.puz", puz_file.encode(file))
+    save_with_progress("a.puz", edit file)
     expect run_command("lengths a.puz").exit_code == 0
     file.clues = ["Pet (3)", "Taxi (3)", "Dryer for a wet 1-Across (5)", "Gut (5)"]
     expect stored("a.puz") == file
@@ -834,7 +837,7 @@ const has_preamble = "it has other data before the puzzle's header, which saving
 test "an archive that ends with a puzzle is never saved over" with scenarios {
   command = each("clue one.tar 1A Pet", "lengths one.tar", "recall one.tar one.puz")
   with_drafts(() => {
-    puzzle = read_file_bytes("now.puz") else panic("it was just built")
+    puzzle = bytes_of("now.puz")
     archive = concat(["notes.txt\u{0}My notes\n\u{0}now.puz\u{0}", puzzle, "\u{0}".repeat(512)])
     write_file("one.tar", archive)
     expect run_command(command + each("", " --ignore-checksums"))
@@ -846,7 +849,7 @@ test "an archive that ends with a puzzle is never saved over" with scenarios {
 
 test "one byte before the header is enough to refuse clue, even with the same text" with scenarios {
   with_puzzle(() => {
-    bytes = concat([each("\u{0}", "\n"), read_file_bytes("a.puz") else panic("it was just built")])
+    bytes = concat([each("\u{0}", "\n"), bytes_of("a.puz")])
     write_file("a.puz", bytes)
     expect run_command("clue a.puz 1A Pet") == refusal("a.puz: {has_preamble}")
     expect read_file_bytes("a.puz") == bytes
@@ -855,7 +858,7 @@ test "one byte before the header is enough to refuse clue, even with the same te
 
 test "a puzzle in an archive can still be revised, or recalled from" with scenarios {
   with_puzzle(() => {
-    write_file("one.tar", concat(["notes", read_file_bytes("a.puz") else panic("it was built")]))
+    write_file("one.tar", concat(["notes", bytes_of("a.puz")]))
     expect run_command("revise one.tar --set r2c2=# -o b.puz").exit_code == 0
     expect read_file_bytes("b.puz") == read_file_bytes("a.puz")
     expect run_command("clue b.puz 1A ' '").exit_code == 1
@@ -866,7 +869,7 @@ test "a puzzle in an archive can still be revised, or recalled from" with scenar
 test "numbers that only look like mentions are flagged, there and back" with scenarios {
   with_puzzle(() => {
     build_for_moving(
-      "Notes: Prize puzzle No. 3\\n\\nAcross clues each have a misprint\n{small_grid}"
+      "Notes: Prize puzzle No. 3\\n\\nAcross clues each have a misprint\nGrid:\n{small_grid}"
         + "Across:\n1. With 3-Across, AC/DC hit\n3. U\u{2011}2 or 4-Down, e.g.\n5. With 4 - a phrase\n"
         + "Down:\n1. Like 1,500 or 3-Across\n2. With 1-Across, Down Under greeting\n4. See 1-Across, -Down\n"
     )
@@ -899,7 +902,7 @@ test "numbers that only look like mentions are flagged, there and back" with sce
         """,
     }
 
-    write_file("first.txt", small_grid.trim_prefix("Grid:\n"))
+    write_file("first.txt", small_grid)
     expect run_command("revise c2.puz --grid first.txt -o c3.puz") == CommandResult {
       exit_code: 1,
       stdout: """
@@ -933,7 +936,7 @@ test "only real mentions have to name an answer" with scenarios {
     write_file("moved.txt", moved_grid)
     write_file(
       "f.txt",
-      "Notes: Prize puzzle No. 412\\nAcross clues are plain\n{small_grid}"
+      "Notes: Prize puzzle No. 412\\nAcross clues are plain\nGrid:\n{small_grid}"
         + "Across:\n1. With 4-Across, AC/DC hit\n3. $1,500 or 3-Across\n5. With 99-Across, Down Under greeting\n"
         + "Down:\n1. Like 1,000 or 3-Across\n2. Catch\u{2013}22 or 4-Down\n4. Size 4-A\n",
     )
@@ -975,7 +978,7 @@ test "only real mentions have to name an answer" with scenarios {
 test "a list is renumbered, but not a number with two directions or none" with scenarios {
   with_puzzle(() => {
     build_for_moving(
-      "Notes: Start at 3\\nAcross\n{small_grid}"
+      "Notes: Start at 3\\nAcross\nGrid:\n{small_grid}"
         + "Across:\n1. Mouser\n3. See 1 Across, Down\n5. Depths\n"
         + "Down:\n1. Like 1 and 3-Across\n2. B\u{2010}2 or 4-Down\n4. See 1 Across and Down\n"
     )
