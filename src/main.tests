@@ -347,22 +347,43 @@ test "clue keeps a solver's progress and sections that it doesn't know" with sce
   })
 }
 
+// Every command that saves. The first recall names its own puzzle among the drafts, and `redraft`
+// changes the clue that it takes.
 table Writer | arguments: Str {
   build      | "build a.txt -o b.puz --replace"
   rebuild    | "build blank.txt -o a.puz --replace"
   revise     | "revise a.puz --set r2c2=X -o b.puz --replace"
   across     | "clue a.puz 1A Tom"
   down       | "clue a.puz 1D Hack"
+  redraft    | "clue one.puz 1A Tom"
+  recall     | "recall a.puz one.puz ./a.puz --take 1A"
+  recall_two | "recall a.puz one.puz two.puz --take 1D"
   lengths    | "lengths a.puz"
 }
 
-test "two commands at once act as if one ran after the other" (first: Writer, second: Writer)
-    with scenarios {
-  with_puzzle(() => check_concurrent(first.arguments, second.arguments))
+fn with_writers_files(scene: fn()) {
+  with_puzzle(() => {
+    build_drafts()
+    scene()
+  })
+}
+
+test "each writer saves a change, so the next two tests have something to see" with scenarios {
+  with_writers_files(() => {
+    names = ["a.puz", "b.puz", "one.puz"]
+    before = names.map(name => read_file_bytes(name))
+    expect run_command(each(Writer.all).arguments).exit_code <= 1
+    expect names.map(name => read_file_bytes(name)) != before
+  })
+}
+
+test "two commands at once act as if one ran after the other" with scenarios {
+  (first, second) = (each(Writer.all), each(Writer.all))
+  with_writers_files(() => check_concurrent(first.arguments, second.arguments))
 }
 
 test "whatever fails, a file is the old one or the new one" with scenarios {
-  with_puzzle(() => check_all_or_nothing(each(Writer.all).arguments))
+  with_writers_files(() => check_all_or_nothing(each(Writer.all).arguments))
 }
 
 test "a reader that goes away ends the tool with 141" with scenarios {
@@ -523,19 +544,20 @@ const puzzle_with_gaps = """
   4. Dryer for a wet [1?] Across
   """
 
+fn build_drafts() {
+  write_file("one.txt", finished_draft)
+  write_file("two.txt", flagged_draft)
+  expect run_command("build one.txt -o one.puz") == CommandResult { stdout: finished }
+  expect run_command("build two.txt -o two.puz").exit_code == 1
+}
+
 // Runs a test's commands on a machine that has now.puz, and its drafts one.puz and two.puz.
 fn with_drafts(scene: fn()) {
-  scenarios.run(
-    main,
-    autostart: false,
-    files: [("one.txt", finished_draft), ("two.txt", flagged_draft), ("now.txt", puzzle_with_gaps)],
-    () => {
-      expect run_command("build one.txt -o one.puz") == CommandResult { stdout: finished }
-      expect run_command("build two.txt -o two.puz").exit_code == 1
-      expect run_command("build now.txt -o now.puz").exit_code == 1
-      scene()
-    },
-  )
+  scenarios.run(main, autostart: false, files: [("now.txt", puzzle_with_gaps)], () => {
+    build_drafts()
+    expect run_command("build now.txt -o now.puz").exit_code == 1
+    scene()
+  })
 }
 
 test "recall fills blanks and resolves flags, shows the other offers, and takes them if asked"
@@ -682,15 +704,6 @@ test "a recall that changes no text leaves every byte" with scenarios {
   })
 }
 
-test "a recall beside another change acts as if one ran after the other" with scenarios {
-  other = each("clue now.puz 3A Tom", "clue one.puz 1A Tom", "recall now.puz two.puz")
-  with_drafts(() => check_concurrent("recall now.puz one.puz ./now.puz --take 1A", other))
-}
-
-test "whatever fails, a recall leaves the old file or the new one" with scenarios {
-  with_drafts(() => check_all_or_nothing("recall now.puz one.puz two.puz"))
-}
-
 test "lengths adds each missing length once, and a revision keeps them" with scenarios {
   with_puzzle(() => {
     build_for_moving(
@@ -825,11 +838,6 @@ test "lengths leaves every byte if no clue changes" with scenarios {
       == CommandResult { stdout: "Lengths added: 0.\n\n" + finished }
     expect read_file_bytes("a.puz") == bytes
   })
-}
-
-test "lengths beside another change acts as if one ran after the other" with scenarios {
-  other = each("clue a.puz 1A Tom", "lengths a.puz")
-  with_puzzle(() => check_concurrent("lengths a.puz", other))
 }
 
 const has_preamble = "it has other data before the puzzle's header, which saving would destroy"
