@@ -34,20 +34,31 @@ pub fn find(text: Str) -> List<Number> {
     is_thousands = are_thousands(groups)
     var follows_amount = false
     for group in groups {
-      Numeral { digits, is_flagged, start, end } = group
-      bond: Bond = if is_flagged { :free } else { bond_between(text[..start], text[end..]) }
-      if bond is not :fused and numerals.value_of(digits) is some(value) {
-        is_sheltered = bond is :sheltered or is_thousands or start >= length_start
-        setting = Setting { is_sheltered, is_thousands, follows_amount }
-        found.push(Number { value, is_flagged, setting, start, end })
-      }
-
+      is_sheltered = is_thousands or group.start >= length_start
+      setting = Setting { is_sheltered, is_thousands, follows_amount }
+      if number_of(text, group, setting) is some(number) { found.push(number) }
       if is_surely_amount(text, group) { follows_amount = true }
-      at = end
+      at = group.end
     }
   }
 
   found
+}
+
+// It's none if the numeral could never name an answer. The characters that touch it can shelter it
+// too, unless it's a flag.
+fn number_of(text: Str, numeral: Numeral, take setting: Setting) -> Number? {
+  Numeral { digits, is_flagged, start, end } = numeral
+  value = try numerals.value_of(digits)
+  if not is_flagged {
+    match bond_between(text[..start], text[end..]) {
+      :fused => return none
+      :sheltered => setting.is_sheltered = true
+      :free => {}
+    }
+  }
+
+  Number { value, is_flagged, setting, start, end }
 }
 
 // How tightly the characters that touch some digits bind them into a word or an amount.

@@ -143,8 +143,9 @@ pub fn of_lengths(before: Puzzle, after: Puzzle) -> Text {
   var added = 0, wrong = ""
   for at, entry in after.grid.entries {
     clue = after.clues[at]
-    if clue != before.clues[at] { added += 1 }
-    if lengths.has_wrong_length(clue, entry.answer) {
+    if clue != before.clues[at] {
+      added += 1
+    } else if lengths.has_wrong_length(clue, entry.answer) {
       wrong.add(line(:clue(entry), clue))
       wrong.add("    the answer's length is {entry.answer.size}\n")
     }
