@@ -41,11 +41,7 @@
 - Each `--set` applies in turn, so a square that's set to `#` and then to a letter has no circle.
 - `--boxes` draws a column at most 80 characters wide. A longer rebus pushes out its own line.
 
-### Clues and mentions
-- A clue is blank if it has only spaces, control characters and others that can't be seen.
-- A clue that's set aside is printed and stays in the original. The revised file doesn't hold it.
-- Words that look just like a mention, as in `2 Down, 1 To Go`, have to name an answer. If the grid has
-  no such answer, the puzzle isn't finished until they're reworded.
+### Mentions
 - Digits are 0 to 9. A price has a currency sign touching either end, as in `$4` or `50¢`, and a
   percentage has `%` touching its end. So `4 €` and the 10 in `10-20%` can be flagged.
 - Digits on both sides of a full stop or a colon are a decimal or a time, even in `3:1`. `.45` and
