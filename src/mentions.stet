@@ -1,5 +1,6 @@
 // Finds the cross-references in a clue, such as "12 Across" or "17-, 23- and 45-Down", and the bare
-// numbers that might be ones.
+// numbers that might be ones. `numbers` finds the numbers, `lists` joins them up, and `directions`
+// reads what follows a list. This module decides which of those make a mention.
 import ./directions { Ending, Lookahead, is_spelled, read_ending }
 import ./grid { Direction }
 import ./lists { NumberList, is_list_in, read_list }
